@@ -3,11 +3,17 @@
 pub module
 
 import ./src/board { Board }
+import ./src/spans
 
 pub type Pair = board.Pair
+pub type Span = spans.Span
 
 // The fewest tokens that count as a shared passage.
 pub type MinLength = Int where it >= 1
+
+// The pairs are in the order that they were taken, so the longest is first. The unmatched spans are
+// in order of position, and each is as long as it can be.
+pub data Tiling { pairs: List<Pair>, left_unmatched: List<Span>, right_unmatched: List<Span> }
 
 // Takes the longest run of unpaired tokens that the two sequences share, again and again, until
 // none reaches min_length. A tie goes to the run that starts first in left, and then to the one
@@ -17,7 +23,7 @@ pub fn tile<T>(
   right: [T],
   min_length: MinLength,
   equal: pure fn(T, T) -> Bool,
-) -> List<Pair> {
+) -> Tiling {
   var paired = Board.new(left.size, right.size)
   for size in reverse min_length..min(left.size, right.size) + 1 {
     for left_start in 0..=left.size - size {
@@ -27,5 +33,19 @@ pub fn tile<T>(
     }
   }
 
-  paired.pairs
+  Tiling {
+    pairs: paired.pairs,
+    left_unmatched: spans.unpaired(paired.left_paired),
+    right_unmatched: spans.unpaired(paired.right_paired),
+  }
 }
+
+// Returns the share of both sequences' tokens that are paired, from 0 to 1. Two empty sequences
+// score 1, since neither has anything that the other lacks.
+pub fn Tiling.similarity(self) -> F64 {
+  paired = 2 * @pairs.sum(pair => pair.size)
+  total = paired + token_count(@left_unmatched) + token_count(@right_unmatched)
+  if total == 0 { 1.0 } else { F64(paired) / F64(total) }
+}
+
+fn token_count(unmatched: [Span]) -> Int { unmatched.sum(span => span.end - span.start) }

@@ -7,7 +7,7 @@ type Letter = u8 where it < 3
 type SmallMinimum = Int where 1 <= it <= 4
 
 fn agrees(left: [u8], right: [u8], min_length: MinLength) -> Bool {
-  tiling.tile(left, right, min_length, (a, b) => a == b)
+  tiling.tile(left, right, min_length, (a, b) => a == b).pairs
     == model.brute_force(left, right, min_length, (a, b) => a == b)
 }
 

@@ -1,10 +1,13 @@
 // Cases that were worked out by hand.
-import tiling { MinLength }
+import tiling { MinLength, Span, Tiling }
+
+fn tile_letters(left: Str, right: Str, min_length: MinLength) -> Tiling {
+  tiling.tile(left.bytes, right.bytes, min_length, (a, b) => a == b)
+}
 
 // Each pair is given as (left, right, size).
 fn pairs_of(left: Str, right: Str, min_length: MinLength) -> List<(Int, Int, Int)> {
-  pairs = tiling.tile(left.bytes, right.bytes, min_length, (a, b) => a == b)
-  pairs.map(pair => (pair.left, pair.right, pair.size))
+  tile_letters(left, right, min_length).pairs.map(pair => (pair.left, pair.right, pair.size))
 }
 
 test "blocks are paired wherever they have moved, longest first" {
@@ -40,4 +43,27 @@ test "what's left of a match that a longer one cut into is still paired" {
 
 test "the longest match wins, even if two shorter ones would cover more" {
   expect pairs_of("abcdef", "abc+bcde+def", 3) == [(1, 4, 4)]
+}
+
+test "what's unmatched is reported in order, with neighbors joined" {
+  found = tile_letters("--abc-de--", "deabc+", 2)
+  expect found.left_unmatched
+    == [Span { start: 0, end: 2 }, Span { start: 5, end: 6 }, Span { start: 8, end: 10 }]
+  expect found.right_unmatched == [Span { start: 5, end: 6 }]
+}
+
+test "an empty side has no unmatched span, and the other side is one" {
+  found = tile_letters("", "abc", 1)
+  expect found.left_unmatched == [] and found.right_unmatched == [Span { start: 0, end: 3 }]
+}
+
+fn similarity_of(left: Str, right: Str) -> F64 { tile_letters(left, right, 2).similarity() }
+
+test "similarity is the share of all tokens that are paired" {
+  expect similarity_of("abcd", "cdab") == 1.0
+  expect similarity_of("abc", "-abc-") == 0.75
+  expect similarity_of("ab--", "++ab") == 0.5
+  expect similarity_of("abc", each("xyz", "")) == 0.0
+  expect similarity_of("a", "a") == 0.0  // They're equal, but too short to pair.
+  expect similarity_of("", "") == 1.0
 }

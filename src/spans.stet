@@ -1,0 +1,35 @@
+// Finds the stretches of a sequence that were left unpaired.
+
+// The tokens from position `start` up to, but not including, position `end`.
+pub data Span { start: Size, end: Size }
+
+// Returns the runs of tokens that aren't paired, in order, and each as long as it can be.
+pub fn unpaired(is_paired: [Bool]) -> List<Span> {
+  claim are_separate(result, is_paired.size)
+  claim every at in 0..is_paired.size { covers(result, at) == not is_paired[at] }
+
+  var spans = List<Span>(), start = 0
+  for end in 0..is_paired.size {
+    invariant start <= end and are_separate(spans, start - 1)
+    invariant every at in 0..start { covers(spans, at) == not is_paired[at] }
+    invariant every at in start..end { not is_paired[at] }
+
+    if not is_paired[end] { continue }
+    if start < end { spans.push(Span { start, end }) }
+    start = end + 1
+  }
+
+  if start < is_paired.size { spans.push(Span { start, end: is_paired.size }) }
+  spans
+}
+
+pub spec fn covers(spans: [Span], at: Int) -> Bool {
+  any span in spans { span.start <= at < span.end }
+}
+
+// The spans are in order, and none is empty, touches another or ends after `size`.
+pub spec fn are_separate(spans: [Span], size: Int) -> Bool {
+  (every span in spans { span.start < span.end <= size }) and every later in 0..spans.size {
+    every earlier in 0..later { spans[earlier].end < spans[later].start }
+  }
+}
