@@ -3,6 +3,8 @@
 pub module
 
 import ./src/board { Board }
+import ./src/rolling { Prefixes, Width }
+import ./src/rounds { Round, Window }
 import ./src/spans
 
 pub type Pair = board.Pair
@@ -18,19 +20,34 @@ pub data Tiling { pairs: List<Pair>, left_unmatched: List<Span>, right_unmatched
 // Takes the longest run of unpaired tokens that the two sequences share, again and again, until
 // none reaches min_length. A tie goes to the run that starts first in left, and then to the one
 // that starts first in right.
+//
+// Tokens that are equal must have the same hash, or their matches can be missed. Tokens that differ
+// may share a hash, which only costs time.
 pub fn tile<T>(
   left: [T],
   right: [T],
   min_length: MinLength,
   equal: pure fn(T, T) -> Bool,
+  hash: pure fn(T) -> u64,
 ) -> Tiling {
   var paired = Board.new(left.size, right.size)
+  left_prefixes = Prefixes.of(left, hash)
+  right_prefixes = Prefixes.of(right, hash)
   for size in reverse min_length..min(left.size, right.size) + 1 {
-    for left_start in 0..=left.size - size {
-      for right_start in 0..=right.size - size {
-        _ = paired.try_add(Pair { left: left_start, right: right_start, size }, left, right, equal)
-      }
+    width = Width.new(size)
+    round = Round {
+      size,
+      left: List.filled_by(left.size - size + 1, start => Window {
+        start,
+        fingerprint: left_prefixes.window(start, width),
+      }),
+      right: List.filled_by(right.size - size + 1, start => Window {
+        start,
+        fingerprint: right_prefixes.window(start, width),
+      }),
     }
+
+    round.play(edit paired, left, right, equal)
   }
 
   Tiling {

@@ -4,14 +4,20 @@ import ./model
 
 // With so few letters, matches often tie and overlap.
 type Letter = u8 where it < 3
+type Letters = List<Letter> where it.size <= 100  // Brute force takes cubic time or more.
 type SmallMinimum = Int where 1 <= it <= 4
 
+// Tries a perfect hash, one that often collides, and one that always does.
 fn agrees(left: [u8], right: [u8], min_length: MinLength) -> Bool {
-  tiling.tile(left, right, min_length, (a, b) => a == b).pairs
-    == model.brute_force(left, right, min_length, (a, b) => a == b)
+  expected = model.brute_force(left, right, min_length, (a, b) => a == b)
+  masks: [u8; 3] = [0xff, 1, 0]
+  masks.all(mask => {
+    found = tiling.tile(left, right, min_length, (a, b) => a == b, token => u64(token & mask))
+    found.pairs == expected
+  })
 }
 
-test "generated sequences" (left: List<Letter>, right: List<Letter>, min_length: SmallMinimum) {
+test "generated sequences" (left: Letters, right: Letters, min_length: SmallMinimum) {
   expect agrees(left.map(letter => u8(letter)), right.map(letter => u8(letter)), min_length)
 }
 
@@ -24,4 +30,11 @@ test "every two sequences of up to six tokens of two kinds" {
       for min_length in 1..=3 { expect agrees(digits_of(left), digits_of(right), min_length) }
     }
   }
+}
+
+fn is_close(a: Letter, b: Letter) -> Bool { (Int(a) - Int(b)).abs() <= 1 }
+
+test "an equality that isn't transitive" (left: Letters, right: Letters, min_length: SmallMinimum) {
+  expect tiling.tile(left, right, min_length, is_close, _ => 0).pairs
+    == model.brute_force(left, right, min_length, is_close)
 }

@@ -1,8 +1,9 @@
 // Cases that were worked out by hand.
-import tiling { MinLength, Span, Tiling }
+import fnv
+import tiling { MinLength, Pair, Span, Tiling }
 
 fn tile_letters(left: Str, right: Str, min_length: MinLength) -> Tiling {
-  tiling.tile(left.bytes, right.bytes, min_length, (a, b) => a == b)
+  tiling.tile(left.bytes, right.bytes, min_length, (a, b) => a == b, letter => u64(letter))
 }
 
 // Each pair is given as (left, right, size).
@@ -66,4 +67,32 @@ test "similarity is the share of all tokens that are paired" {
   expect similarity_of("abc", each("xyz", "")) == 0.0
   expect similarity_of("a", "a") == 0.0  // They're equal, but too short to pair.
   expect similarity_of("", "") == 1.0
+}
+
+test "the caller decides which tokens are equal" {
+  found = tiling.tile(
+    "The quick fox jumps".words().list(),
+    "JUMPS the QUICK Fox".words().list(),
+    2,
+    (a, b) => a.equals_no_case_ascii(b),
+    word => fnv.hash_64(word.lower_ascii()),
+  )
+
+  expect found.pairs == [Pair { left: 0, right: 1, size: 3 }]
+}
+
+test "a token that doesn't equal itself is never paired" {
+  readings = [1.0, 2.0, 0.0 / 0.0, 3.0]
+  found = tiling.tile(readings, readings, 1, (a, b) => a == b, reading => reading.bits())
+  expect found.pairs == [Pair { left: 0, right: 0, size: 2 }, Pair { left: 3, right: 3, size: 1 }]
+}
+
+unique type Event { name: Text }
+
+test "tokens needn't be copyable or have an == of their own" {
+  before = [Event { name: "open" }, Event { name: "read" }, Event { name: "log" }]
+  after = [Event { name: "log" }, Event { name: "open" }, Event { name: "read" }]
+  found =
+    tiling.tile(before, after, 2, (a, b) => a.name == b.name, event => fnv.hash_64(event.name))
+  expect found.pairs == [Pair { left: 0, right: 1, size: 2 }]
 }
