@@ -3,8 +3,7 @@
 pub module
 
 import ./src/board { Board }
-import ./src/rolling { Prefixes, Width }
-import ./src/rounds { Round, Window }
+import ./src/search { Search }
 import ./src/spans
 
 pub type Pair = board.Pair
@@ -31,24 +30,8 @@ pub fn tile<T>(
   hash: pure fn(T) -> u64,
 ) -> Tiling {
   var paired = Board.new(left.size, right.size)
-  left_prefixes = Prefixes.of(left, hash)
-  right_prefixes = Prefixes.of(right, hash)
-  for size in reverse min_length..min(left.size, right.size) + 1 {
-    width = Width.new(size)
-    round = Round {
-      size,
-      left: List.filled_by(left.size - size + 1, start => Window {
-        start,
-        fingerprint: left_prefixes.window(start, width),
-      }),
-      right: List.filled_by(right.size - size + 1, start => Window {
-        start,
-        fingerprint: right_prefixes.window(start, width),
-      }),
-    }
-
-    round.play(edit paired, left, right, equal)
-  }
+  var sizes = Search.new(left, right, min_length, hash)
+  while sizes.next_round(paired) is some(round) { round.play(edit paired, left, right, equal) }
 
   Tiling {
     pairs: paired.pairs,

@@ -18,7 +18,7 @@ pub fn Prefixes.of<T>(tokens: [T], hash: pure fn(T) -> u64) -> Prefixes {
   fingerprints.push(running)
   for token in tokens {
     // Mixing spreads out hashes that follow a pattern, such as small numbers used as they are.
-    running = reduce(multiply(running, base) + (splitmix.mix(hash(token)) >> 4))
+    running = reduce(multiply(running, base) + (splitmix.mix(hash(token)) >> 3))
     fingerprints.push(running)
   }
 

@@ -1,4 +1,5 @@
 // Compares the package with brute force.
+import random
 import tiling { MinLength }
 import ./model
 
@@ -37,4 +38,25 @@ fn is_close(a: Letter, b: Letter) -> Bool { (Int(a) - Int(b)).abs() <= 1 }
 test "an equality that isn't transitive" (left: Letters, right: Letters, min_length: SmallMinimum) {
   expect tiling.tile(left, right, min_length, is_close, _ => 0).pairs
     == model.brute_force(left, right, min_length, is_close)
+}
+
+// Returns passages of many lengths that are copied from the source, some of them more than once or
+// overlapping, with a stray token between some.
+fn rearranged(source: [u8], edit rng: random.Rng) -> List<u8> {
+  var copied = List<u8>()
+  while copied.size < source.size {
+    start = rng.below(source.size)
+    copied.extend(source[start..].first_items(1 + rng.below(1 << rng.below(8))))
+    if rng.chance(0.3) { copied.push(u8(rng.below(256))) }
+  }
+
+  copied
+}
+
+// Unrelated sequences share only short runs, which never take the search more than a level deep.
+test "two rearrangements of one source" (seed: u64, min_length: SmallMinimum) {
+  var rng = random.new(seed)
+  kinds = [1, 2, 4, 256][rng.below(4)]
+  source = List.filled_by(1 + rng.below(160), _ => u8(rng.below(kinds)))
+  expect agrees(rearranged(source, edit rng), rearranged(source, edit rng), min_length)
 }

@@ -1,0 +1,85 @@
+// Finds the sizes at which there are matches, from the longest down.
+//
+// It's a binary search on the size that keeps what it learns. Each level of a stack holds the
+// stretches that survived a sieve at some size, and the next level sifts only those, at a larger
+// one. So a passage is looked at only a few times, however many other sizes get a round.
+import ./board { Board }
+import ./rolling { Prefixes, Width }
+import ./rounds { Round, Window }
+import ./sieve { Side, Stretches }
+import ./spans { Span }
+
+// No match that's left is longer than `longest`. The levels are in order of size, smallest first.
+pub type Search { left: Prefixes, right: Prefixes, levels: List<Level>, longest: Size }
+
+// pair_count is how many pairs there were when the stretches were sifted, or none if they never
+// were.
+type Level { stretches: Stretches, pair_count: Size? }
+
+pub fn Search.new<T>(left: [T], right: [T], min_length: Int, hash: pure fn(T) -> u64) -> Search {
+  require min_length >= 1
+
+  longest = min(left.size, right.size)
+  var levels = List<Level>()
+  if min_length <= longest {
+    whole = Stretches {
+      size: min_length,
+      left: [Span { start: 0, end: left.size }],
+      right: [Span { start: 0, end: right.size }],
+    }
+
+    levels.push(Level { stretches: whole, pair_count: none })
+  }
+
+  Search { left: Prefixes.of(left, hash), right: Prefixes.of(right, hash), levels, longest }
+}
+
+// Returns the round for the largest size that may have a match, or none if no size does. Each round
+// has to be played on the board before the next one is asked for.
+pub fn Search.next_round(edit self, paired: Board) -> Round? {
+  left = Side { prefixes: @left, is_paired: paired.left_paired }
+  right = Side { prefixes: @right, is_paired: paired.right_paired }
+  pair_count = paired.pairs.size
+  while @levels.pop() is some(level) {
+    size = level.stretches.size
+    stretches = if level.pair_count == pair_count {
+      take level.stretches
+    } else {
+      level.stretches.sift(size, left, right)
+    }
+
+    @longest = min(@longest, stretches.longest_possible())
+    if @longest == size {
+      @longest -= 1
+      return Round {
+        size,
+        left: windows_in(left, stretches.left, size),
+        right: windows_in(right, stretches.right, size),
+      }
+    }
+
+    if @longest > size {
+      longer = stretches.sift(size_between(size, @longest), left, right)
+      @levels.push(Level { stretches, pair_count })
+      @levels.push(Level { stretches: longer, pair_count })
+    }
+  }
+
+  none
+}
+
+// Returns the geometric mean, rounded up, which finds a match's order of magnitude in fewer steps
+// than the midpoint would.
+fn size_between(low: Size, high: Size) -> Size {
+  require 0 < low < high
+  claim low < result <= high
+
+  mean = (F64(low) * F64(high)).sqrt()
+  mean.ceil().to_int_clamped(low + 1, high)
+}
+
+fn windows_in(side: Side, stretches: [Span], size: Size) -> List<Window> {
+  var windows = List<Window>()
+  side.each_window(stretches, Width.new(size), window => windows.push(window))
+  windows
+}

@@ -1,0 +1,53 @@
+fn sifted(left: Str, right: Str, size: Size, left_paired: [Size] = []) -> Stretches {
+  left_prefixes = Prefixes.of(left.bytes, letter => u64(letter))
+  right_prefixes = Prefixes.of(right.bytes, letter => u64(letter))
+  left_marks = List.filled_by(left.size, at => left_paired.has(at))
+  right_marks = List.filled(right.size, false)
+  whole = Stretches {
+    size: 1,
+    left: [Span { start: 0, end: left.size }],
+    right: [Span { start: 0, end: right.size }],
+  }
+
+  whole.sift(
+    size,
+    Side { prefixes: left_prefixes, is_paired: left_marks },
+    Side { prefixes: right_prefixes, is_paired: right_marks },
+  )
+}
+
+test "only the stretches that both sides have are kept" {
+  stretches = sifted("-abcd-ef-", "ef+abcd", 3)
+  expect stretches.left == [Span { start: 1, end: 5 }]
+  expect stretches.right == [Span { start: 3, end: 7 }]
+  expect stretches.longest_possible() == 4
+}
+
+test "windows that overlap but aren't consecutive get a stretch each" {
+  stretches = sifted("abcde", "abc+cde", 3)
+  expect stretches.left == [Span { start: 0, end: 3 }, Span { start: 2, end: 5 }]
+  expect stretches.longest_possible() == 3
+}
+
+test "a paired token is dropped, and so is what only it could have matched" {
+  stretches = sifted("abcd", "abcd", 2, [0])
+  expect stretches.left == [Span { start: 1, end: 4 }] and stretches.right == stretches.left
+}
+
+test "if nothing is shared, a shorter match is still possible" {
+  expect sifted("abcd", "dcba", 3).longest_possible() == 2
+}
+
+test "a filter never forgets a fingerprint" (fingerprints: List<u64>, capacity: u8) {
+  var filter = Filter.new(capacity)
+  for fingerprint in fingerprints { filter.add(fingerprint) }
+  expect fingerprints.all(fingerprint => filter.may_have(fingerprint))
+}
+
+test "a full filter wrongly accepts under 1% of other fingerprints" {
+  prefixes = Prefixes.of(List.filled_by(20_000, at => u64(at)), token => token)
+  fingerprints = List.filled_by(20_000, start => prefixes.window(start, Width.new(1)))
+  var filter = Filter.new(10_000)
+  for fingerprint in fingerprints[..10_000] { filter.add(fingerprint) }
+  expect fingerprints[10_000..].count(fingerprint => filter.may_have(fingerprint)) < 100
+}
