@@ -1,0 +1,81 @@
+// Times the package on several shapes of input. Its argument is the number of tokens on each side.
+import random
+import tiling
+
+const min_length = 5
+
+fn main() -> u8 {
+  [argument] = Env.args() else return usage()
+  size = argument.to_int() else return usage()
+  if size < 1 { return usage() }
+
+  var rng = random.new(1)
+  draft = prose(size, edit rng)
+  time("identical", draft, draft)
+  time("unrelated", draft, prose(size, edit rng))
+  time("paragraphs shuffled", draft, shuffled(draft, 300, edit rng))
+  time("phrases shuffled", draft, shuffled(draft, 12, edit rng))
+  time("two kinds of token", noise(size, edit rng), noise(size, edit rng))
+  time("traces of loops", loops(size, edit rng), loops(size, edit rng))
+  time("runs of every length", List.filled(size, 0), growing_runs(size))
+  0
+}
+
+fn usage() -> u8 {
+  Log.line("usage: bench TOKENS")
+  2
+}
+
+fn time(name: Str, left: [Int], right: [Int]) {
+  start = Clock.monotonic()
+  found = tiling.tile(left, right, min_length, (a, b) => a == b, token => u64(token))
+  elapsed = (Clock.monotonic() - start).ms()
+  Console.print(
+    "{name}: {found.pairs.size} pairs, similarity {found.similarity().to_fixed(3)}, {elapsed} ms"
+  )
+}
+
+// Words of a large vocabulary, of which a few are very common.
+fn prose(size: Int, edit rng: random.Rng) -> List<Int> {
+  List.filled_by(size, _ => rng.below(2 << rng.below(16)))
+}
+
+fn noise(size: Int, edit rng: random.Rng) -> List<Int> { List.filled_by(size, _ => rng.below(2)) }
+
+fn shuffled(tokens: [Int], longest_piece: Int, edit rng: random.Rng) -> List<Int> {
+  var pieces = List<List<Int>>(), at = 0
+  while at < tokens.size {
+    piece = tokens[at..].first_items(rng.between(1, longest_piece))
+    pieces.push(piece)
+    at += piece.size
+  }
+
+  rng.shuffle(edit pieces)
+  pieces.join([])
+}
+
+// Twenty different loops of four events, each of which runs up to a hundred times in a row.
+fn loops(size: Int, edit rng: random.Rng) -> List<Int> {
+  var events = List<Int>()
+  while events.size < size {
+    first = 4 * rng.below(20)
+    for step in 0..4 * rng.between(1, 100) { events.push(first + step % 4) }
+  }
+
+  events.truncate(size)
+  events
+}
+
+// Against all zeros, this is the slowest input we know of: it needs the most rounds that there can
+// be, and each of them looks at every zero that's left.
+fn growing_runs(size: Int) -> List<Int> {
+  var tokens = List<Int>(), run = 1
+  while tokens.size < size {
+    tokens.grow_by(run, 0)
+    tokens.push(1)
+    run += 1
+  }
+
+  tokens.truncate(size)
+  tokens
+}
