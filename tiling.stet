@@ -29,9 +29,36 @@ pub fn tile<T>(
   equal: pure fn(T, T) -> Bool,
   hash: pure fn(T) -> u64,
 ) -> Tiling {
+  // Paired blocks are equal token for token, and long enough.
+  claim every pair in result.pairs {
+    pair.size >= min_length and pair.is_match(left, right, equal)
+  }
+
+  // No token belongs to two pairs.
+  claim board.are_disjoint(result.pairs)
+
+  // A token is reported as unmatched exactly when it's in no pair.
+  claim spans.are_separate(result.left_unmatched, left.size)
+  claim spans.are_separate(result.right_unmatched, right.size)
+  claim every at in 0..left.size {
+    spans.covers(result.left_unmatched, at) != any pair in result.pairs { pair.has_left(at) }
+  }
+
+  claim every at in 0..right.size {
+    spans.covers(result.right_unmatched, at) != any pair in result.pairs { pair.has_right(at) }
+  }
+
   var paired = Board.new(left.size, right.size)
   var sizes = Search.new(left, right, min_length, hash)
-  while sizes.next_round(paired) is some(round) { round.play(edit paired, left, right, equal) }
+  while sizes.next_round(paired) is some(round) {
+    invariant paired.left_paired.size == left.size and paired.right_paired.size == right.size
+    invariant sizes.min_length == min_length
+    invariant every pair in paired.pairs {
+      pair.size >= min_length and pair.is_match(left, right, equal)
+    }
+
+    round.play(edit paired, left, right, equal)
+  }
 
   Tiling {
     pairs: paired.pairs,

@@ -77,6 +77,11 @@ pub spec fn Pair.fits(self, left_size: Int, right_size: Int) -> Bool {
   @size > 0 and @left + @size <= left_size and @right + @size <= right_size
 }
 
+pub spec fn Pair.is_match<T: Exact>(self, left: [T], right: [T], equal: fn(T, T) -> Bool) -> Bool {
+  @fits(left.size, right.size)
+    and every offset in 0..@size { equal(left[@left + offset], right[@right + offset]) }
+}
+
 // On each side, one of the two blocks ends before the other starts.
 pub spec fn Pair.is_apart_from(self, other: Pair) -> Bool {
   (@left + @size <= other.left or other.left + other.size <= @left)

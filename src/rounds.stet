@@ -17,6 +17,10 @@ pub fn Round.play<T>(
   equal: pure fn(T, T) -> Bool,
 ) {
   require left.size == paired.left_paired.size, right.size == paired.right_paired.size
+  claim left.size == paired.left_paired.size and right.size == paired.right_paired.size
+  claim every pair in paired.pairs {
+    (old paired.pairs).has(pair) or (pair.size == @size and pair.is_match(left, right, equal))
+  }
 
   // The starts are stored last to first, so that the ones that get used can be popped.
   var right_starts = Map<u64, List<Size>>()

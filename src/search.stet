@@ -10,7 +10,14 @@ import ./sieve { Side, Stretches }
 import ./spans { Span }
 
 // No match that's left is longer than `longest`. The levels are in order of size, smallest first.
-pub type Search { left: Prefixes, right: Prefixes, levels: List<Level>, longest: Size }
+pub type Search {
+  left: Prefixes,
+  right: Prefixes,
+  levels: List<Level>,
+  pub readonly min_length: Int,
+  pub readonly longest: Size,
+}
+  claim every level in @levels { @min_length <= level.stretches.size }
 
 // pair_count is how many pairs there were when the stretches were sifted, or none if they never
 // were.
@@ -18,6 +25,7 @@ type Level { stretches: Stretches, pair_count: Size? }
 
 pub fn Search.new<T>(left: [T], right: [T], min_length: Int, hash: pure fn(T) -> u64) -> Search {
   require min_length >= 1
+  claim result.min_length == min_length
 
   longest = min(left.size, right.size)
   var levels = List<Level>()
@@ -31,12 +39,21 @@ pub fn Search.new<T>(left: [T], right: [T], min_length: Int, hash: pure fn(T) ->
     levels.push(Level { stretches: whole, pair_count: none })
   }
 
-  Search { left: Prefixes.of(left, hash), right: Prefixes.of(right, hash), levels, longest }
+  Search {
+    left: Prefixes.of(left, hash),
+    right: Prefixes.of(right, hash),
+    levels,
+    min_length,
+    longest,
+  }
 }
 
 // Returns the round for the largest size that may have a match, or none if no size does. Each round
 // has to be played on the board before the next one is asked for.
 pub fn Search.next_round(edit self, paired: Board) -> Round? {
+  claim @min_length == old @min_length
+  claim if result is some(round) { round.size >= @min_length }
+
   left = Side { prefixes: @left, is_paired: paired.left_paired }
   right = Side { prefixes: @right, is_paired: paired.right_paired }
   pair_count = paired.pairs.size

@@ -15,6 +15,7 @@ pub data Stretches { size: Size, left: List<Span>, right: List<Span> } where siz
 // whose fingerprint seems to be on the other side too.
 pub fn Stretches.sift(self, size: Size, left: Side, right: Side) -> Stretches {
   require size >= @size
+  claim result.size == size
 
   width = Width.new(size)
   var on_left = Filter.new(window_count(@left, size))

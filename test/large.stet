@@ -1,7 +1,7 @@
 // Runs inputs that are too large for brute force, and are built so that their answers are known.
 import tiling { Pair }
 
-type WrongPairs { input: Text }
+data WrongPairs { input: Text }
 
 fn main() {
   check_reversed_passages(1_000_000)
