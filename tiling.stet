@@ -48,9 +48,12 @@ pub fn tile<T>(
     spans.covers(result.right_unmatched, at) != any pair in result.pairs { pair.has_right(at) }
   }
 
+  claim terminates
+
   var paired = Board.new(left.size, right.size)
   var sizes = Search.new(left, right, min_length, hash)
   while sizes.next_round(paired) is some(round) {
+    decreases sizes.longest
     invariant paired.left_paired.size == left.size and paired.right_paired.size == right.size
     invariant sizes.min_length == min_length
     invariant every pair in paired.pairs {

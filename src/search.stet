@@ -9,7 +9,7 @@ import ./rounds { Round, Window }
 import ./sieve { Side, Stretches }
 import ./spans { Span }
 
-// No match that's left is longer than `longest`. The levels are in order of size, smallest first.
+// No match that's left is longer than `longest`.
 pub type Search {
   left: Prefixes,
   right: Prefixes,
@@ -17,7 +17,8 @@ pub type Search {
   pub readonly min_length: Int,
   pub readonly longest: Size,
 }
-  claim every level in @levels { @min_length <= level.stretches.size }
+  claim every level in @levels { @min_length <= level.stretches.size <= @longest }
+  claim are_rising(@levels)
 
 // pair_count is how many pairs there were when the stretches were sifted, or none if they never
 // were.
@@ -52,12 +53,15 @@ pub fn Search.new<T>(left: [T], right: [T], min_length: Int, hash: pure fn(T) ->
 // has to be played on the board before the next one is asked for.
 pub fn Search.next_round(edit self, paired: Board) -> Round? {
   claim @min_length == old @min_length
-  claim if result is some(round) { round.size >= @min_length }
+  claim if result is some(round) { round.size >= @min_length and @longest < old @longest }
 
   left = Side { prefixes: @left, is_paired: paired.left_paired }
   right = Side { prefixes: @right, is_paired: paired.right_paired }
   pair_count = paired.pairs.size
   while @levels.pop() is some(level) {
+    // Each pass either lowers the limit or adds a level that's closer to it.
+    decreases (@longest, @longest - (@levels.last()?.stretches.size else 0))
+
     size = level.stretches.size
     stretches = if level.pair_count == pair_count {
       take level.stretches
@@ -99,4 +103,10 @@ fn windows_in(side: Side, stretches: [Span], size: Size) -> List<Window> {
   var windows = List<Window>()
   side.each_window(stretches, Width.new(size), window => windows.push(window))
   windows
+}
+
+spec fn are_rising(levels: [Level]) -> Bool {
+  every upper in 0..levels.size {
+    every lower in 0..upper { levels[lower].stretches.size < levels[upper].stretches.size }
+  }
 }

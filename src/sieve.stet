@@ -39,6 +39,8 @@ pub fn Stretches.sift(self, size: Size, left: Side, right: Side) -> Stretches {
 
 // Returns a length that no match exceeds. It's less than `size` if either side has no stretches.
 pub fn Stretches.longest_possible(self) -> Size {
+  claim result >= @size - 1
+
   min(longest_of(@left, @size - 1), longest_of(@right, @size - 1))
 }
 
