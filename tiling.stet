@@ -48,6 +48,15 @@ pub fn tile<T>(
     spans.covers(result.right_unmatched, at) != any pair in result.pairs { pair.has_right(at) }
   }
 
+  // The unpaired tokens hold no common run that reaches the minimum.
+  tested claim if every a in left {
+    every b in right {
+      if equal(a, b) { hash(a) == hash(b) }
+    }
+  } {
+    not result.leaves_a_run(left, right, min_length, equal)
+  }
+
   claim terminates
 
   var paired = Board.new(left.size, right.size)
@@ -79,3 +88,21 @@ pub fn Tiling.similarity(self) -> F64 {
 }
 
 fn token_count(unmatched: [Span]) -> Int { unmatched.sum(span => span.end - span.start) }
+
+spec fn Tiling.leaves_a_run<T: Exact>(
+  self,
+  left: [T],
+  right: [T],
+  size: Int,
+  equal: fn(T, T) -> Bool,
+) -> Bool {
+  any left_span in @left_unmatched {
+    any right_span in @right_unmatched {
+      any i in left_span.start..left_span.end - size + 1 {
+        any j in right_span.start..right_span.end - size + 1 {
+          every offset in 0..size { equal(left[i + offset], right[j + offset]) }
+        }
+      }
+    }
+  }
+}
