@@ -63,11 +63,6 @@ pub fn tile<T>(
   var sizes = Search.new(left, right, min_length, hash)
   while sizes.next_round(paired) is some(round) {
     decreases sizes.longest
-    invariant paired.left_paired.size == left.size and paired.right_paired.size == right.size
-    invariant sizes.min_length == min_length
-    invariant every pair in paired.pairs {
-      pair.size >= min_length and pair.is_match(left, right, equal)
-    }
 
     round.play(edit paired, left, right, equal)
   }

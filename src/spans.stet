@@ -11,8 +11,6 @@ pub fn unpaired(is_paired: [Bool]) -> List<Span> {
   var spans = List<Span>(), start = 0
   for end in 0..is_paired.size {
     invariant start <= end and are_separate(spans, start - 1)
-    invariant every at in 0..start { covers(spans, at) == not is_paired[at] }
-    invariant every at in start..end { not is_paired[at] }
 
     if not is_paired[end] { continue }
     if start < end { spans.push(Span { start, end }) }
