@@ -1,2 +1,84 @@
 # tiling
-Pairs the passages that two token sequences share, wherever they have moved, by greedy string tiling.
+Pairs the passages that two token sequences share, wherever they have moved. Where a diff shows a
+moved paragraph as a deletion and an insertion, this shows one pair. Tokens can be of any type, such
+as words, lines or the events of a trace.
+
+Add it to a project with `stet add DIR local/tiling`, where DIR is this folder.
+
+```stet
+import fnv
+import local/tiling
+
+fn main() {
+  before = "one two three four five six".words().list()
+  after = "four five six and one two three".words().list()
+  found = tiling.tile(
+    before,
+    after,
+    min_length: 2,
+    equal: (a, b) => a == b,
+    hash: word => fnv.hash_64(word),
+  )
+
+  for pair in found.pairs { Console.print("{pair.size} words: {pair.left} -> {pair.right}") }
+  for span in found.right_unmatched { Console.print("new: {after[span.start..span.end].join(" ")}") }
+}
+```
+```text
+3 words: 0 -> 4
+3 words: 3 -> 0
+new: and
+```
+demo/main.stet is a longer example, which compares two drafts and ignores case.
+
+## What it does
+`tile(left, right, min_length, equal, hash)` does greedy string tiling. It takes the longest run of
+unpaired tokens that both sides have, again and again, until none reaches `min_length`. **A tie goes
+to the run that starts first in `left`, and then to the one that starts first in `right`.**
+
+| In the result | What it is |
+|-|-|
+| `pairs` | A `Pair { left, right, size }` for each shared passage, moved or not, in the order taken, so longest first. `left` and `right` are where it starts, counting tokens from 0. |
+| `left_unmatched`, `right_unmatched` | A `Span { start, end }` for each stretch of unpaired tokens, in order. `end` is exclusive. |
+| `similarity()` | The share of both sides' tokens that are paired, from 0 to 1. Two empty sequences score 1. |
+
+- **Equal tokens must have the same hash,** or their matches can be missed. If `equal` ignores case,
+  `hash` has to as well. Tokens that differ may share a hash, which costs time but changes no answer.
+- `min_length` is at least 1, and passing less panics. Check a number from outside with
+  `tiling.MinLength.of(n)`, which returns none if it's too small.
+- Greedy choice can miss the greatest coverage: one long match wins over two shorter ones that it
+  cuts into. Swapping the inputs can change how ties fall, and so the score.
+
+## Speed
+Rolling hashes and a binary search on the length make typical inputs take close to linear time.
+These times are from bench/main.stet, with a million tokens on each side and a minimum of 5. The
+whole run peaks at about 60 MB.
+
+| Input | Time |
+|-|-:|
+| Unrelated texts | 0.05 s |
+| Shuffled paragraphs | 0.12 s |
+| Traces of loops | 0.2 s |
+| Random tokens of two kinds | 0.3 s |
+| One repeated token, against runs of it of every length (the slowest that we know of) | 10 s |
+
+A poor hash, such as a constant, can take cubic time. The rolling hash isn't keyed, so input that's
+built to collide can be slow too.
+
+## What's proved
+For any `equal` and `hash` that return, on tokens of type Int, which stands in for the others:
+- The two blocks of a pair are equal token for token, and at least `min_length` long. Each proposed
+  pair is compared with `equal` before it's accepted, so this doesn't depend on any hash.
+- No token belongs to two pairs.
+- A token is in an unmatched span exactly when it's in no pair. The spans are in order, and none is
+  empty or touches another.
+- `tile` doesn't loop forever.
+
+## What's only tested
+Finding the matches is only tested, as is the similarity score.
+- The pairs and their order are those of brute force (tests/model.tests), with good, poor and constant
+  hashes. That's tried on all short sequences of two kinds of token, and on generated longer ones.
+- The unpaired tokens hold no common run that reaches `min_length`.
+- Inputs of up to a million tokens get their known answers (test/large.stet).
+
+Some indexes and sums are checked at run time, where a bug in the package would panic.
