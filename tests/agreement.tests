@@ -7,6 +7,7 @@ import ./model
 type Letter = u8 where it < 3
 type Letters = List<Letter> where it.size <= 100  // Brute force takes cubic time or more.
 type SmallMinimum = Int where 1 <= it <= 4
+type LargerMinimum = Int where 5 <= it <= 64
 
 // Tries a perfect hash, one that often collides, and one that always does.
 fn agrees(left: [u8], right: [u8], min_length: MinLength) -> Bool {
@@ -40,6 +41,14 @@ test "an equality that isn't transitive" (left: Letters, right: Letters, min_len
     == model.brute_force(left, right, min_length, is_close)
 }
 
+// A 1 on the left stands for a 0 or a 1, but a 1 on the right only stands for itself.
+fn stands_for(a: Letter, b: Letter) -> Bool { a == b or (a == 1 and b == 0) }
+
+test "an equality that isn't symmetric" (left: Letters, right: Letters, min_length: SmallMinimum) {
+  expect tiling.tile(left, right, min_length, stands_for, letter => u64(letter / 2)).pairs
+    == model.brute_force(left, right, min_length, stands_for)
+}
+
 // Returns passages of many lengths that are copied from the source, some of them more than once or
 // overlapping, with a stray token between some.
 fn rearranged(source: [u8], edit rng: random.Rng) -> List<u8> {
@@ -54,9 +63,17 @@ fn rearranged(source: [u8], edit rng: random.Rng) -> List<u8> {
 }
 
 // Unrelated sequences share only short runs, which never take the search more than a level deep.
-test "two rearrangements of one source" (seed: u64, min_length: SmallMinimum) {
+fn rearrangements_agree(seed: u64, min_length: MinLength) -> Bool {
   var rng = random.new(seed)
   kinds = [1, 2, 4, 256][rng.below(4)]
   source = List.filled_by(1 + rng.below(160), _ => u8(rng.below(kinds)))
-  expect agrees(rearranged(source, edit rng), rearranged(source, edit rng), min_length)
+  agrees(rearranged(source, edit rng), rearranged(source, edit rng), min_length)
+}
+
+test "two rearrangements of one source" (seed: u64, min_length: SmallMinimum) {
+  expect rearrangements_agree(seed, min_length)
+}
+
+test "two rearrangements, with a larger minimum" (seed: u64, min_length: LargerMinimum) {
+  expect rearrangements_agree(seed, min_length)
 }

@@ -81,6 +81,16 @@ test "the caller decides which tokens are equal" {
   expect found.pairs == [Pair { left: 0, right: 1, size: 3 }]
 }
 
+// A question mark stands for any letter, but only on the left.
+fn pairs_with_wildcards(left: Str, right: Str) -> List<Pair> {
+  tiling.tile(left.bytes, right.bytes, 3, (a, b) => a == '?' or a == b, _ => 0).pairs
+}
+
+test "equal gets the left token first" {
+  expect pairs_with_wildcards("a?c", "-abc") == [Pair { left: 0, right: 1, size: 3 }]
+  expect pairs_with_wildcards("-abc", "a?c") == []
+}
+
 test "a token that doesn't equal itself is never paired" {
   readings = [1.0, 2.0, 0.0 / 0.0, 3.0]
   found = tiling.tile(readings, readings, 1, (a, b) => a == b, reading => reading.bits())
