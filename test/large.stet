@@ -1,4 +1,5 @@
 // Runs inputs that are too large for brute force, and are built so that their answers are known.
+import splitmix
 import tiling { Pair }
 
 data WrongPairs { input: Text }
@@ -9,10 +10,19 @@ fn main() {
   check_runs_of_every_length(400)
 }
 
-fn check(input: Str, left: [Int], right: [Int], min_length: Int, expected: [Pair]) {
-  found = tiling.tile(left, right, min_length, (a, b) => a == b, token => u64(token))
+fn check(
+  input: Str,
+  left: [Int],
+  right: [Int],
+  min_length: Int,
+  expected: [Pair],
+  hash: pure fn(Int) -> u64,
+) {
+  found = tiling.tile(left, right, min_length, (a, b) => a == b, hash)
   if found.pairs != expected { fail WrongPairs { input } }
 }
+
+fn perfect_hash(token: Int) -> u64 { u64(token) }
 
 // Distinct tokens are cut into passages of 1 to 500, which the right has in the opposite order.
 fn check_reversed_passages(total: Size) {
@@ -30,7 +40,14 @@ fn check_reversed_passages(total: Size) {
   }
 
   expected = passages.filter(pair => pair.size >= 5).sorted_by(pair => (-pair.size, pair.left))
-  check("reversed passages", left, right, 5, expected)
+  check("reversed passages", left, right, 5, expected, perfect_hash)
+  check("a hash of four bits", left, right, 5, expected, token => splitmix.mix(u64(token)) % 16)
+
+  // The left's quarters look alike to this hash, so each passage has three false matches.
+  check("false matches", left, right, 5, expected, token => u64(token % (total / 4)))
+
+  long_pairs = expected.filter(pair => pair.size >= 300)
+  check("a hash of one bit", left, right, 300, long_pairs, token => splitmix.mix(u64(token)) % 2)
 }
 
 // Each copy of the phrase matches every copy on the other side, so there's neither the time nor the
@@ -39,7 +56,8 @@ fn check_repeated_phrase(copies: Size) {
   left = List.filled_by(3 * copies, at => [0, 1, 2][at % 3])
   right = List.filled_by(3 * copies, at => [0, 1, 3][at % 3])
   expected = List.filled_by(copies, index => Pair { left: 3 * index, right: 3 * index, size: 2 })
-  check("a repeated phrase", left, right, 2, expected)
+  check("a repeated phrase", left, right, 2, expected, perfect_hash)
+  check("a phrase whose tokens collide", left, right, 2, expected, token => u64(max(token, 1)))
 }
 
 // The right has a run of zeros of each length. The left is all zeros, and is used up from its
@@ -58,5 +76,5 @@ fn check_runs_of_every_length(longest: Size) {
     used += size
   }
 
-  check("runs of every length", List.filled(used, 0), right, 1, expected)
+  check("runs of every length", List.filled(used, 0), right, 1, expected, perfect_hash)
 }
