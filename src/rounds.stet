@@ -48,3 +48,13 @@ pub fn Round.play<T>(
 pub fn is_free(is_paired: [Bool], start: Size, size: Size) -> Bool {
   not is_paired[start] and not is_paired[start + size - 1]
 }
+
+pub spec fn are_in_order(windows: [Window]) -> Bool {
+  every later in 0..windows.size {
+    every earlier in 0..later { windows[earlier].start < windows[later].start }
+  }
+}
+
+pub spec fn has_window(windows: [Window], start: Int, fingerprint: u64) -> Bool {
+  any window in windows { window.start == start and window.fingerprint == fingerprint }
+}

@@ -19,6 +19,7 @@ pub type Search {
 }
   claim every level in @levels { @min_length <= level.stretches.size <= @longest }
   claim are_rising(@levels)
+  claim every level in @levels { level.stretches.are_staggered() }
 
 // pair_count is how many pairs there were when the stretches were sifted, or none if they never
 // were.
@@ -100,8 +101,16 @@ fn size_between(low: Size, high: Size) -> Size {
 }
 
 fn windows_in(side: Side, stretches: [Span], size: Size) -> List<Window> {
-  var windows = List<Window>()
-  side.each_window(stretches, Width.new(size), window => windows.push(window))
+  proved require sieve.are_staggered(stretches, size)
+  claim rounds.are_in_order(result) and side.all_listed(result, stretches, size)
+
+  var windows = List<Window>(), visited: sieve.Visited = proof_only([])
+  side.each_window(stretches, Width.new(size), edit visited, window => {
+    invariant windows == visited
+
+    windows.push(window)
+  })
+
   windows
 }
 

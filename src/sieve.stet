@@ -1,7 +1,10 @@
 // Narrows a sequence down to the stretches where a match of some size could still be.
-import ./rolling { Prefixes, Width }
-import ./rounds { Window, is_free }
+import ./board { Pair }
+import ./rolling { Prefixes, Width, fingerprint_of }
+import ./rounds { Window, are_in_order, has_window, is_free }
 import ./spans { Span }
+
+part proofs/sieve
 
 // One of the two sequences, as the search sees it.
 pub data Side { prefixes: read Prefixes, is_paired: [Bool] }
@@ -15,47 +18,131 @@ pub data Stretches { size: Size, left: List<Span>, right: List<Span> } where siz
 // whose fingerprint seems to be on the other side too.
 pub fn Stretches.sift(self, size: Size, left: Side, right: Side) -> Stretches {
   require size >= @size
-  claim result.size == size
+  proved require @are_staggered()
+  claim result.size == size and result.are_staggered()
+  claim if @miss_nothing(left, right) { result.miss_nothing(left, right) }
 
   width = Width.new(size)
-  var on_left = Filter.new(window_count(@left, size))
-  left.each_window(@left, width, window => on_left.add(window.fingerprint))
+  var on_left = Filter.new(window_count(@left, size)), visited: Visited = proof_only([])
+  left.each_window(@left, width, edit visited, window => {
+    invariant every seen in visited { on_left.may_have(seen.fingerprint) }
+
+    on_left.add(window.fingerprint)
+  })
+
+  prove every start: Size {
+    if left.offers(@left, start, size) { on_left.may_have(left.fingerprint(start, size)) }
+  }
 
   var on_both = Filter.new(window_count(@right, size)), right_kept = List<Span>()
-  right.each_window(@right, width, window => if on_left.may_have(window.fingerprint) {
-    on_both.add(window.fingerprint)
-    add_window(edit right_kept, window.start, size)
+  right.each_window(@right, width, edit visited, window => {
+    invariant are_built_up_to(right_kept, next_start(visited), size)
+    invariant every seen in visited {
+      if on_left.may_have(seen.fingerprint) {
+        on_both.may_have(seen.fingerprint) and encloses(right_kept, seen.start, size)
+      }
+    }
+
+    if on_left.may_have(window.fingerprint) {
+      on_both.add(window.fingerprint)
+      add_window(edit right_kept, window.start, size)
+    }
   })
+
+  prove every start: Size {
+    if right.offers(@right, start, size) and on_left.may_have(right.fingerprint(start, size)) {
+      on_both.may_have(right.fingerprint(start, size)) and encloses(right_kept, start, size)
+    }
+  }
 
   var left_kept = List<Span>()
   if not right_kept.is_empty() {
-    left.each_window(@left, width, window => if on_both.may_have(window.fingerprint) {
-      add_window(edit left_kept, window.start, size)
+    left.each_window(@left, width, edit visited, window => {
+      invariant are_built_up_to(left_kept, next_start(visited), size)
+      invariant every seen in visited {
+        if on_both.may_have(seen.fingerprint) { encloses(left_kept, seen.start, size) }
+      }
+
+      if on_both.may_have(window.fingerprint) { add_window(edit left_kept, window.start, size) }
     })
+
+    prove every start: Size {
+      if left.offers(@left, start, size) and on_both.may_have(left.fingerprint(start, size)) {
+        encloses(left_kept, start, size)
+      }
+    }
   }
 
-  Stretches { size, left: left_kept, right: right_kept }
+  kept = Stretches { size, left: left_kept, right: right_kept }
+  proof if @miss_nothing(left, right) {
+    prove every pair: Pair {
+      if pair.size == size and is_candidate(pair, left, right) { kept.hold(pair) }
+    } by {
+      prove left.offers(@left, pair.left, size) and right.offers(@right, pair.right, size)
+      prove left.fingerprint(pair.left, size) == right.fingerprint(pair.right, size)
+    }
+
+    longer_candidates_are_held(kept, left, right)
+  }
+
+  kept
 }
 
 // Returns a length that no match exceeds. It's less than `size` if either side has no stretches.
 pub fn Stretches.longest_possible(self) -> Size {
   claim result >= @size - 1
+  claim every pair: Pair {
+    if @hold(pair) { pair.size <= result }
+  }
 
   min(longest_of(@left, @size - 1), longest_of(@right, @size - 1))
 }
 
 fn longest_of(stretches: [Span], at_least: Size) -> Size {
+  claim result >= at_least and every stretch in stretches { stretch.end - stretch.start <= result }
+
   var longest = at_least
   for stretch in stretches { longest = max(longest, stretch.end - stretch.start) }
   longest
 }
 
+// The windows that each_window has visited so far, for the invariants of its closure to refer to.
+// An iterator wouldn't need this, but takes twice as long.
+pub type Visited = ProofOnly<List<Window>>
+
 // Visits each unpaired window that lies inside one of the stretches, in order of position.
-pub fn Side.each_window(self, stretches: [Span], width: Width, visit: fn(Window)) {
-  for stretch in stretches {
+pub fn Side.each_window(
+  self,
+  stretches: [Span],
+  width: Width,
+  edit visited: Visited,
+  visit: fn(Window),
+) {
+  spec size = width.size
+
+  proved require are_staggered(stretches, size)
+  claim are_in_order(visited) and @all_listed(visited, stretches, size)
+
+  visited = proof_only([])
+  for index, stretch in stretches {
+    invariant are_in_order(visited) and @all_listed(visited, stretches[..index], size)
+    invariant every later in index..stretches.size { next_start(visited) <= stretches[later].start }
+
     for start in stretch.start..stretch.end - width.size + 1 {
+      invariant are_in_order(visited) and @all_listed(visited, stretches[..index], size)
+      invariant next_start(visited) <= start
+      invariant every later in index + 1..stretches.size {
+        next_start(visited) <= stretches[later].start
+      }
+
+      invariant every done in stretch.start..start {
+        if @is_unpaired(done, size) { has_window(visited, done, @fingerprint(done, size)) }
+      }
+
       if is_free(@is_paired, start, width.size) {
-        visit(Window { start, fingerprint: @prefixes.window(start, width) })
+        window = Window { start, fingerprint: @prefixes.window(start, width) }
+        visit(window)
+        visited = proof_only(visited + [window])
       }
     }
   }
@@ -67,6 +154,13 @@ fn window_count(stretches: [Span], size: Size) -> Size {
 
 // A longer match is made of windows at consecutive positions, so only those share a stretch.
 fn add_window(edit stretches: List<Span>, start: Size, size: Size) {
+  proved require are_built_up_to(stretches, start, size)
+  claim are_built_up_to(stretches, start + 1, size)
+  claim encloses(stretches, start, size)
+  claim every other: Size {
+    if encloses(old stretches, other, size) { encloses(stretches, other, size) }
+  }
+
   end = start + size
   if edit stretches.last() is some(last) and last.end == end - 1 {
     last.end = end
@@ -82,6 +176,11 @@ type Filter { words: List<u64> } where words.size > 0
 fn Filter.new(capacity: Size) -> Filter { Filter { words: List.filled(capacity / 4 + 1, u64(0)) } }
 
 fn Filter.add(edit self, fingerprint: u64) {
+  claim @may_have(fingerprint)
+  claim every other: u64 {
+    if (old self).may_have(other) { @may_have(other) }
+  }
+
   @words[@word_index(fingerprint)] |= bits_of(fingerprint)
 }
 
@@ -92,6 +191,8 @@ fn Filter.may_have(self, fingerprint: u64) -> Bool {
 
 // The high bits of a fingerprint's 61 choose the word, and the low ones choose three bits in it.
 fn Filter.word_index(self, fingerprint: u64) -> Size {
+  claim result < @words.size
+
   Int((fingerprint <<% 3).mul_high(u64(@words.size)))
 }
 
@@ -100,4 +201,71 @@ fn bits_of(fingerprint: u64) -> u64 {
   (one << (fingerprint % 64))
     | (one << ((fingerprint >> 6) % 64))
     | (one << ((fingerprint >> 12) % 64))
+}
+
+// The claims are written in terms of these definitions.
+
+// A candidate is as close to a match as hashes can tell: two unpaired blocks whose tokens have the
+// same hashes.
+pub spec fn is_candidate(pair: Pair, left: Side, right: Side) -> Bool {
+  left.is_unpaired(pair.left, pair.size)
+    and right.is_unpaired(pair.right, pair.size)
+    and left.prefixes.hashes[pair.left..pair.left + pair.size]
+      == right.prefixes.hashes[pair.right..pair.right + pair.size]
+}
+
+pub spec fn Stretches.miss_nothing(self, left: Side, right: Side) -> Bool {
+  every pair: Pair {
+    if pair.size >= @size and is_candidate(pair, left, right) { @hold(pair) }
+  }
+}
+
+pub spec fn Stretches.hold(self, pair: Pair) -> Bool {
+  encloses(@left, pair.left, pair.size) and encloses(@right, pair.right, pair.size)
+}
+
+pub spec fn Stretches.are_staggered(self) -> Bool {
+  are_staggered(@left, @size) and are_staggered(@right, @size)
+}
+
+// Each stretch's windows of this size start after those of the stretch before it, with a gap.
+pub spec fn are_staggered(stretches: [Span], size: Int) -> Bool {
+  every later in 0..stretches.size {
+    every earlier in 0..later { stretches[earlier].end - size + 1 < stretches[later].start }
+  }
+}
+
+pub spec fn Side.all_listed(self, windows: [Window], stretches: [Span], size: Int) -> Bool {
+  every start: Size {
+    if @offers(stretches, start, size) { has_window(windows, start, @fingerprint(start, size)) }
+  }
+}
+
+pub spec fn Side.offers(self, stretches: [Span], start: Int, size: Int) -> Bool {
+  @is_unpaired(start, size) and encloses(stretches, start, size)
+}
+
+pub spec fn Side.fingerprint(self, start: Int, size: Int) -> u64 {
+  require @is_unpaired(start, size)
+
+  u64(fingerprint_of(@prefixes.hashes[start..start + size]))
+}
+
+pub spec fn Side.is_unpaired(self, start: Int, size: Int) -> Bool {
+  0 <= start < start + size <= min(@is_paired.size, @prefixes.hashes.size)
+    and every at in start..start + size { not @is_paired[at] }
+}
+
+spec fn encloses(stretches: [Span], start: Int, size: Int) -> Bool {
+  any stretch in stretches { stretch.start <= start and start + size <= stretch.end }
+}
+
+// The stretches are staggered, and made of windows that start before `limit`.
+spec fn are_built_up_to(stretches: [Span], limit: Int, size: Int) -> Bool {
+  are_staggered(stretches, size)
+    and every stretch in stretches { stretch.start + size <= stretch.end < limit + size }
+}
+
+spec fn next_start(visited: [Window]) -> Int {
+  if visited.last() is some(window) { window.start + 1 } else { 0 }
 }

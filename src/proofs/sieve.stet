@@ -1,0 +1,43 @@
+// Why a sieve for one size keeps the longer matches too.
+part of sieve
+
+// Each window of a longer candidate is a candidate itself.
+proof fn longer_candidates_are_held(kept: Stretches, left: Side, right: Side) {
+  require kept.are_staggered()
+  require every pair: Pair {
+    if pair.size == kept.size and is_candidate(pair, left, right) { kept.hold(pair) }
+  }
+
+  claim kept.miss_nothing(left, right)
+
+  prove every pair: Pair {
+    if pair.size >= kept.size and is_candidate(pair, left, right) { kept.hold(pair) }
+  } by {
+    candidate_is_held(pair, kept, left, right)
+  }
+}
+
+proof fn candidate_is_held(long: Pair, kept: Stretches, left: Side, right: Side) {
+  require kept.are_staggered(), long.size >= kept.size, is_candidate(long, left, right)
+  require every pair: Pair {
+    if pair.size == kept.size and is_candidate(pair, left, right) { kept.hold(pair) }
+  }
+
+  decreases long.size
+  claim kept.hold(long)
+
+  if long.size > kept.size {
+    head = Pair { ..long, size: long.size - 1 }
+    tail = Pair { left: long.left + 1, right: long.right + 1, size: long.size - 1 }
+    candidate_is_held(head, kept, left, right)
+    candidate_is_held(tail, kept, left, right)
+    neighbors_share_a_stretch(kept.left, kept.size, long.left, long.size - 1)
+    neighbors_share_a_stretch(kept.right, kept.size, long.right, long.size - 1)
+  }
+}
+
+proof fn neighbors_share_a_stretch(stretches: [Span], sifted_size: Int, start: Int, size: Int) {
+  require are_staggered(stretches, sifted_size), size >= sifted_size
+  require encloses(stretches, start, size), encloses(stretches, start + 1, size)
+  claim encloses(stretches, start, size + 1)
+}
