@@ -93,3 +93,10 @@ pub spec fn are_disjoint(pairs: [Pair]) -> Bool {
     every earlier in 0..later { pairs[later].is_apart_from(pairs[earlier]) }
   }
 }
+
+// The board is for the same sequences as the earlier one, and has only had pairs added since.
+pub spec fn Board.extends(self, earlier: Board) -> Bool {
+  @left_paired.size == earlier.left_paired.size
+    and @right_paired.size == earlier.right_paired.size
+    and earlier.pairs.is_prefix_of(@pairs)
+}

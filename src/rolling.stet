@@ -17,8 +17,7 @@ pub type Prefixes { fingerprints: List<Residue>, pub readonly hashes: ProofOnly<
   claim every end in 0..@fingerprints.size { @fingerprints[end] == fingerprint_of(@hashes[..end]) }
 
 pub fn Prefixes.of<T>(tokens: [T], hash: pure fn(T) -> u64) -> Prefixes {
-  claim result.hashes.size == tokens.size
-  claim every at, token in tokens { result.hashes[at] == hash(token) }
+  claim result.are_of(tokens, hash)
 
   spec var hashes = List<u64>()
   var fingerprints = List<Residue>(), running: Residue = 0
@@ -88,6 +87,10 @@ fn reduce(number: u64) -> Residue {
   claim result == number % modulus
 
   if number >= modulus { number - modulus } else { number }
+}
+
+pub spec fn Prefixes.are_of<T: Exact>(self, tokens: [T], hash: fn(T) -> u64) -> Bool {
+  @hashes.size == tokens.size and every at, token in tokens { @hashes[at] == hash(token) }
 }
 
 // The fingerprint of a window whose tokens have these hashes, wherever it is.

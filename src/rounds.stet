@@ -49,6 +49,14 @@ pub fn is_free(is_paired: [Bool], start: Size, size: Size) -> Bool {
   not is_paired[start] and not is_paired[start + size - 1]
 }
 
+pub spec fn Round.proposes(self, pair: Pair) -> Bool {
+  pair.size == @size and any window in @left {
+    window.start == pair.left and has_window(@right, pair.right, window.fingerprint)
+  }
+}
+
+pub spec fn Round.is_in_order(self) -> Bool { are_in_order(@left) and are_in_order(@right) }
+
 pub spec fn are_in_order(windows: [Window]) -> Bool {
   every later in 0..windows.size {
     every earlier in 0..later { windows[earlier].start < windows[later].start }

@@ -3,7 +3,7 @@
 // It's a binary search on the size that keeps what it learns. Each level of a stack holds the
 // stretches that survived a sieve at some size, and the next level sifts only those, at a larger
 // one. So a passage is looked at only a few times, however many other sizes get a round.
-import ./board { Board }
+import ./board { Board, Pair }
 import ./rolling { Prefixes, Width }
 import ./rounds { Round, Window }
 import ./sieve { Side, Stretches }
@@ -11,8 +11,8 @@ import ./spans { Span }
 
 // No match that's left is longer than `longest`.
 pub type Search {
-  left: Prefixes,
-  right: Prefixes,
+  pub readonly left: Prefixes,
+  pub readonly right: Prefixes,
   levels: List<Level>,
   pub readonly min_length: Int,
   pub readonly longest: Size,
@@ -20,6 +20,11 @@ pub type Search {
   claim every level in @levels { @min_length <= level.stretches.size <= @longest }
   claim are_rising(@levels)
   claim every level in @levels { level.stretches.are_staggered() }
+  claim if @levels.first() is some(level) {
+    level.stretches.size == @min_length
+  } else {
+    @longest < @min_length
+  }
 
 // pair_count is how many pairs there were when the stretches were sifted, or none if they never
 // were.
@@ -27,7 +32,9 @@ type Level { stretches: Stretches, pair_count: Size? }
 
 pub fn Search.new<T>(left: [T], right: [T], min_length: Int, hash: pure fn(T) -> u64) -> Search {
   require min_length >= 1
-  claim result.min_length == min_length
+  claim result.min_length == min_length and result.longest == min(left.size, right.size)
+  claim result.left.are_of(left, hash) and result.right.are_of(right, hash)
+  claim every paired: Board { result.misses_nothing(paired) }
 
   longest = min(left.size, right.size)
   var levels = List<Level>()
@@ -53,8 +60,26 @@ pub fn Search.new<T>(left: [T], right: [T], min_length: Int, hash: pure fn(T) ->
 // Returns the round for the largest size that may have a match, or none if no size does. Each round
 // has to be played on the board before the next one is asked for.
 pub fn Search.next_round(edit self, paired: Board) -> Round? {
+  spec missed_nothing = (old self).misses_nothing(paired)
+
   claim @min_length == old @min_length
+    and identical(@left, old @left)
+    and identical(@right, old @right)
   claim if result is some(round) { round.size >= @min_length and @longest < old @longest }
+  claim if result is some(round) {
+    round.is_in_order() and @longest == round.size - 1
+  } else {
+    @longest < @min_length
+  }
+
+  // It only passes over sizes that have no candidate, and a round has all of those of its size.
+  claim if missed_nothing {
+    @misses_nothing(paired) and every pair: Pair {
+      if @longest < pair.size <= old @longest and @is_candidate(pair, paired) {
+        result is some(round) and round.proposes(pair)
+      }
+    }
+  }
 
   left = Side { prefixes: @left, is_paired: paired.left_paired }
   right = Side { prefixes: @right, is_paired: paired.right_paired }
@@ -62,6 +87,11 @@ pub fn Search.next_round(edit self, paired: Board) -> Round? {
   while @levels.pop() is some(level) {
     // Each pass either lowers the limit or adds a level that's closer to it.
     decreases (@longest, @longest - (@levels.last()?.stretches.size else 0))
+    invariant if missed_nothing {
+      all_miss_nothing(@levels, left, right) and every pair: Pair {
+        if @longest < pair.size <= old @longest { not sieve.is_candidate(pair, left, right) }
+      }
+    }
 
     size = level.stretches.size
     stretches = if level.pair_count == pair_count {
@@ -70,6 +100,7 @@ pub fn Search.next_round(edit self, paired: Board) -> Round? {
       level.stretches.sift(size, left, right)
     }
 
+    prove if missed_nothing { stretches.miss_nothing(left, right) }
     @longest = min(@longest, stretches.longest_possible())
     if @longest == size {
       @longest -= 1
@@ -112,6 +143,37 @@ fn windows_in(side: Side, stretches: [Span], size: Size) -> List<Window> {
   })
 
   windows
+}
+
+pub spec fn Search.is_candidate(self, pair: Pair, paired: Board) -> Bool {
+  sieve.is_candidate(pair, @left_side(paired), @right_side(paired))
+}
+
+// Each level holds all of the candidates that reach its size.
+pub spec fn Search.misses_nothing(self, paired: Board) -> Bool {
+  all_miss_nothing(@levels, @left_side(paired), @right_side(paired))
+}
+
+// Pairing more tokens makes no new candidates.
+pub proof fn still_misses_nothing(sizes: Search, before: Board, after: Board) {
+  require sizes.misses_nothing(before), after.extends(before)
+  claim sizes.misses_nothing(after)
+
+  prove every pair: Pair {
+    if sizes.is_candidate(pair, after) { sizes.is_candidate(pair, before) }
+  }
+}
+
+spec fn Search.left_side(self, paired: Board) -> Side {
+  Side { prefixes: @left, is_paired: paired.left_paired }
+}
+
+spec fn Search.right_side(self, paired: Board) -> Side {
+  Side { prefixes: @right, is_paired: paired.right_paired }
+}
+
+spec fn all_miss_nothing(levels: [Level], left: Side, right: Side) -> Bool {
+  every level in levels { level.stretches.miss_nothing(left, right) }
 }
 
 spec fn are_rising(levels: [Level]) -> Bool {
