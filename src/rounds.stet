@@ -1,5 +1,6 @@
 // A round takes every match of one size, once there are no longer ones left.
 import ./board { Board, Pair }
+import ./greedy { are_best_first, is_available, none_left }
 
 // Consecutive tokens that may have a match on the other side.
 pub data Window { start: Size, fingerprint: u64 }
@@ -16,30 +17,139 @@ pub fn Round.play<T>(
   right: [T],
   equal: pure fn(T, T) -> Bool,
 ) {
+  spec is_due = @is_in_order()
+    and are_best_first(old paired.pairs, left, right, equal)
+    and every pair: Pair {
+      if pair.size >= @size and is_available(pair, old paired.pairs, left, right, equal) {
+        @proposes(pair)
+      }
+    }
+
   require left.size == paired.left_paired.size, right.size == paired.right_paired.size
   claim left.size == paired.left_paired.size and right.size == paired.right_paired.size
   claim every pair in paired.pairs {
     (old paired.pairs).has(pair) or (pair.size == @size and pair.is_match(left, right, equal))
   }
 
-  // The starts are stored last to first, so that the ones that get used can be popped.
-  var right_starts = Map<u64, List<Size>>()
-  for window in reverse @right {
-    right_starts.get_or_insert(window.fingerprint, []).push(window.start)
+  claim paired.extends(old paired)
+
+  // If no match is longer, and the round proposes all of its size, it plays as brute force would.
+  claim if is_due {
+    are_best_first(paired.pairs, left, right, equal)
+      and none_left(@size, paired.pairs, left, right, equal)
   }
 
-  for window in @left {
-    if not is_free(paired.left_paired, window.start, @size) { continue }
-    edit starts = right_starts.get(window.fingerprint) else continue
-    while starts.last() is some(start) and not is_free(paired.right_paired, start, @size) {
-      _ = starts.pop()
+  var right_starts = starts_by_fingerprint(@right)
+  for at, window in @left {
+    invariant paired.extends(old paired)
+    invariant if is_due {
+      are_best_first(paired.pairs, left, right, equal)
+        and every _, starts in right_starts { are_falling(starts) }
     }
 
-    // The first of these is accepted, unless fingerprints have collided.
-    for start in reverse starts {
-      pair = Pair { left: window.start, right: start, size: @size }
-      if paired.try_add(pair, left, right, equal) { break }
+    invariant if is_due {
+      every pair: Pair {
+        if pair.size >= @size and is_available(pair, paired.pairs, left, right, equal) {
+          pair.size == @size and any later in at..@left.size {
+            @left[later].start == pair.left
+              and has_start(right_starts, @left[later].fingerprint, pair.right)
+          }
+        }
+      }
     }
+
+    if not is_free(paired.left_paired, window.start, @size) { continue }
+    edit starts = right_starts.get(window.fingerprint) else continue
+    drop_paired(edit starts, @size, paired)
+    add_first_match(edit paired, window.start, starts, @size, left, right, equal)
+  }
+}
+
+// The starts are stored last to first, so that the ones that get used can be popped.
+fn starts_by_fingerprint(windows: [Window]) -> Map<u64, List<Size>> {
+  claim every window in windows { has_start(result, window.fingerprint, window.start) }
+  claim if are_in_order(windows) {
+    every _, starts in result { are_falling(starts) }
+  }
+
+  var table = Map<u64, List<Size>>()
+  for at, window in reverse windows {
+    invariant every done in at..windows.size {
+      has_start(table, windows[done].fingerprint, windows[done].start)
+    }
+
+    invariant if are_in_order(windows) {
+      every _, starts in table {
+        are_falling(starts) and every start in starts { at == 0 or start > windows[at - 1].start }
+      }
+    }
+
+    table.get_or_insert(window.fingerprint, []).push(window.start)
+  }
+
+  table
+}
+
+// Pops the starts of right windows, until it comes to one that's still unpaired.
+fn drop_paired(edit starts: List<Size>, size: Size, paired: Board) {
+  proved require size > 0
+  claim starts.is_prefix_of(old starts)
+  claim every pair: Pair {
+    if pair.size == size
+        and (old starts).has(pair.right)
+        and every other in paired.pairs { pair.is_apart_from(other) } {
+      starts.has(pair.right)
+    }
+  }
+
+  while starts.last() is some(start) and not is_free(paired.right_paired, start, size) {
+    _ = starts.pop()
+  }
+}
+
+// Pairs a left window with the first of the right ones that the board accepts. That's the first to
+// be tried, unless fingerprints have collided.
+fn add_first_match<T>(
+  edit paired: Board,
+  left_start: Size,
+  right_starts: [Size],
+  size: Size,
+  left: [T],
+  right: [T],
+  equal: pure fn(T, T) -> Bool,
+) {
+  spec is_due = are_falling(right_starts)
+    and are_best_first(old paired.pairs, left, right, equal)
+    and every pair: Pair {
+      if pair.size >= size and is_available(pair, old paired.pairs, left, right, equal) {
+        pair.size == size
+          and (pair.left > left_start or (pair.left == left_start and right_starts.has(pair.right)))
+      }
+    }
+
+  claim paired.extends(old paired)
+  claim every pair in paired.pairs {
+    (old paired.pairs).has(pair) or (pair.size == size and pair.is_match(left, right, equal))
+  }
+
+  claim if is_due { are_best_first(paired.pairs, left, right, equal) }
+  claim if is_due {
+    every pair: Pair {
+      if pair.size >= size and is_available(pair, paired.pairs, left, right, equal) {
+        pair.left > left_start and is_available(pair, old paired.pairs, left, right, equal)
+      }
+    }
+  }
+
+  for at, start in reverse right_starts {
+    invariant paired.pairs == old paired.pairs and paired.extends(old paired)
+    invariant every tried: Pair {
+      if tried.left == left_start and tried.size == size and right_starts[at..].has(tried.right) {
+        not is_available(tried, old paired.pairs, left, right, equal)
+      }
+    }
+
+    if paired.try_add(Pair { left: left_start, right: start, size }, left, right, equal) { return }
   }
 }
 
@@ -65,4 +175,14 @@ pub spec fn are_in_order(windows: [Window]) -> Bool {
 
 pub spec fn has_window(windows: [Window], start: Int, fingerprint: u64) -> Bool {
   any window in windows { window.start == start and window.fingerprint == fingerprint }
+}
+
+spec fn has_start(table: Map<u64, List<Size>>, fingerprint: u64, start: Size) -> Bool {
+  table.get(fingerprint) is some(starts) and starts.has(start)
+}
+
+spec fn are_falling(starts: [Size]) -> Bool {
+  every later in 0..starts.size {
+    every earlier in 0..later { starts[earlier] > starts[later] }
+  }
 }
