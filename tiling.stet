@@ -3,8 +3,11 @@
 pub module
 
 import ./src/board { Board }
+import ./src/greedy
 import ./src/search { Search }
 import ./src/spans
+
+part src/proofs/tiling
 
 pub type Pair = board.Pair
 pub type Span = spans.Span
@@ -29,6 +32,8 @@ pub fn tile<T>(
   equal: pure fn(T, T) -> Bool,
   hash: pure fn(T) -> u64,
 ) -> Tiling {
+  spec is_hash_valid = is_valid_hash(left, right, equal, hash)
+
   // Paired blocks are equal token for token, and long enough.
   claim every pair in result.pairs {
     pair.size >= min_length and pair.is_match(left, right, equal)
@@ -49,29 +54,48 @@ pub fn tile<T>(
   }
 
   // The unpaired tokens hold no common run that reaches the minimum.
-  tested claim if every a in left {
-    every b in right {
-      if equal(a, b) { hash(a) == hash(b) }
-    }
-  } {
-    not result.leaves_a_run(left, right, min_length, equal)
+  claim if is_hash_valid { not result.leaves_a_run(left, right, min_length, equal) }
+
+  // Each pair was the longest match that was left, with ties going to the first on the left and
+  // then on the right. It only stops when none reaches the minimum.
+  claim if is_hash_valid { greedy.are_best_first(result.pairs, left, right, equal) }
+  claim if is_hash_valid {
+    greedy.none_left(min_length, result.pairs, left, right, equal)
   }
 
   claim terminates
 
   var paired = Board.new(left.size, right.size)
   var sizes = Search.new(left, right, min_length, hash)
+  proof matches_are_candidates(sizes, paired, left, right, equal, hash)
   while sizes.next_round(paired) is some(round) {
     decreases sizes.longest
+    invariant sizes.left.are_of(left, hash) and sizes.right.are_of(right, hash)
+    invariant sizes.misses_nothing(paired)
+    invariant if is_hash_valid {
+      greedy.are_best_first(paired.pairs, left, right, equal)
+        and greedy.none_left(sizes.longest + 1, paired.pairs, left, right, equal)
+        and every pair: Pair {
+          if greedy.is_available(pair, paired.pairs, left, right, equal) {
+            sizes.is_candidate(pair, paired)
+          }
+        }
+    }
 
+    spec before = paired
     round.play(edit paired, left, right, equal)
+    proof search.still_misses_nothing(sizes, before, paired)
+    proof matches_are_candidates(sizes, paired, left, right, equal, hash)
   }
 
-  Tiling {
+  found = Tiling {
     pairs: paired.pairs,
     left_unmatched: spans.unpaired(paired.left_paired),
     right_unmatched: spans.unpaired(paired.right_paired),
   }
+
+  proof if is_hash_valid { leaves_no_run(found, left, right, min_length, equal) }
+  found
 }
 
 // Returns the share of both sequences' tokens that are paired, from 0 to 1. Two empty sequences
@@ -83,6 +107,20 @@ pub fn Tiling.similarity(self) -> F64 {
 }
 
 fn token_count(unmatched: [Span]) -> Int { unmatched.sum(span => span.end - span.start) }
+
+// Tokens that are equal have the same hash.
+pub spec fn is_valid_hash<T: Exact>(
+  left: [T],
+  right: [T],
+  equal: fn(T, T) -> Bool,
+  hash: fn(T) -> u64,
+) -> Bool {
+  every a in left {
+    every b in right {
+      if equal(a, b) { hash(a) == hash(b) }
+    }
+  }
+}
 
 spec fn Tiling.leaves_a_run<T: Exact>(
   self,
