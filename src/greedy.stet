@@ -45,3 +45,60 @@ pub spec fn outranks(a: Pair, b: Pair) -> Bool {
   if a.left != b.left { return a.left < b.left }
   a.right < b.right
 }
+
+// These rules leave no choice, so whatever meets them has the pairs of brute force, in its order.
+pub proof fn has_one_answer<T: Exact>(
+  a: [Pair],
+  b: [Pair],
+  left: [T],
+  right: [T],
+  min_length: Int,
+  equal: fn(T, T) -> Bool,
+) {
+  require is_answer(a, left, right, min_length, equal), is_answer(b, left, right, min_length, equal)
+  claim a == b
+
+  turns = min(a.size, b.size)
+  start_alike(turns, a, b, left, right, min_length, equal)
+  prove if turns < a.size { is_available(a[turns], b, left, right, equal) }
+  prove if turns < b.size { is_available(b[turns], a, left, right, equal) }
+}
+
+proof fn start_alike<T: Exact>(
+  turns: Int,
+  a: [Pair],
+  b: [Pair],
+  left: [T],
+  right: [T],
+  min_length: Int,
+  equal: fn(T, T) -> Bool,
+) {
+  require is_answer(a, left, right, min_length, equal), is_answer(b, left, right, min_length, equal)
+  require 0 <= turns <= min(a.size, b.size)
+  decreases turns
+  claim a[..turns] == b[..turns]
+
+  // Each answer's latest pair was available to the other, so neither outranks the other.
+  if turns > 0 {
+    turn = turns - 1
+    start_alike(turn, a, b, left, right, min_length, equal)
+    prove is_available(a[turn], b[..turn], left, right, equal)
+    prove is_available(b[turn], a[..turn], left, right, equal)
+    prove a[turn] == b[turn]
+  }
+}
+
+pub spec fn is_answer<T: Exact>(
+  pairs: [Pair],
+  left: [T],
+  right: [T],
+  min_length: Int,
+  equal: fn(T, T) -> Bool,
+) -> Bool {
+  (every pair in pairs {
+    pair.size >= min_length and pair.is_match(left, right, equal)
+  })
+    and board.are_disjoint(pairs)
+    and are_best_first(pairs, left, right, equal)
+    and none_left(min_length, pairs, left, right, equal)
+}

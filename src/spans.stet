@@ -31,3 +31,26 @@ pub spec fn are_separate(spans: [Span], size: Int) -> Bool {
     every earlier in 0..later { spans[earlier].end < spans[later].start }
   }
 }
+
+// There's only one way to list some tokens as separate spans.
+pub proof fn same_if_same_tokens(a: [Span], b: [Span], size: Int) {
+  require are_separate(a, size), are_separate(b, size)
+  require every at in 0..size { covers(a, at) == covers(b, at) }
+  decreases a.size
+  claim a == b
+
+  prove every span in a {
+    covers(a, span.start) and covers(b, span.start) and covers(b, span.end - 1)
+  }
+
+  prove every span in b {
+    covers(b, span.start) and covers(a, span.start) and covers(a, span.end - 1)
+  }
+
+  if a.last() is some(a_last) and b.last() is some(b_last) {
+    prove a_last.end == b_last.end
+    prove not covers(a, a_last.start - 1) and not covers(b, b_last.start - 1)
+    prove a_last.start == b_last.start
+    same_if_same_tokens(a[..a.size - 1], b[..b.size - 1], a_last.start)
+  }
+}
