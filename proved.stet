@@ -1,7 +1,7 @@
 // Rules that compare two calls of tile, or are about how it calls the functions that it's given.
 import ./src/greedy
 import ./src/spans
-import ./tiling { MinLength, is_valid_hash, tile }
+import ./tiling { MinLength, Tiling, is_valid_hash, tile }
 
 // Any two hashes give the same answer, however often they collide.
 pub fn hash_changes_no_answer<T>(
@@ -28,3 +28,25 @@ pub fn hash_changes_no_answer<T>(
 
   one == other
 }
+
+// A claim can't name the calls of a parameter, so this passes them through functions that it can.
+pub fn watch_calls(
+  left: [Int],
+  right: [Int],
+  min_length: MinLength,
+  equal: pure fn(Int, Int) -> Bool,
+  hash: pure fn(Int) -> u64,
+) -> Tiling {
+  // Each token is hashed once.
+  claim call_hash.calls.size == left.size + right.size
+  claim before call_hash(token, _) { (left + right).get(call_hash.calls.size) == token }
+
+  // The left token is always the first argument of equal.
+  claim before call_equal(a, b, _) { left.has(a) and right.has(b) }
+
+  tile(left, right, min_length, (a, b) => call_equal(a, b, equal), token => call_hash(token, hash))
+}
+
+fn call_equal(a: Int, b: Int, equal: pure fn(Int, Int) -> Bool) -> Bool { equal(a, b) }
+
+fn call_hash(token: Int, hash: pure fn(Int) -> u64) -> u64 { hash(token) }
