@@ -1,4 +1,4 @@
-// Rules that compare two calls of tile, or are about how it calls the functions that it's given.
+// Rules that take more than one call to state, or are about how tile calls equal and hash.
 import ./src/greedy
 import ./src/spans
 import ./tiling { MinLength, Tiling, is_valid_hash, tile }
@@ -28,6 +28,50 @@ pub fn hash_changes_no_answer<T>(
 
   one == other
 }
+
+pub fn similarity_of<T>(
+  left: [T],
+  right: [T],
+  min_length: MinLength,
+  equal: pure fn(T, T) -> Bool,
+  hash: pure fn(T) -> u64,
+) -> Scored {
+  spec found = result.found
+  spec total = left.size + right.size
+
+  // The score is the share of both sides' tokens that are paired.
+  claim if total > 0 {
+    result.score == F64(2 * found.pairs.sum(pair => pair.size)) / F64(total)
+  }
+
+  // It's never out of range or a NaN, and rounding never hides a difference or a shared passage.
+  claim 0.0 <= result.score <= 1.0
+  claim (result.score == 1.0)
+    == (found.left_unmatched.is_empty() and found.right_unmatched.is_empty())
+  claim (result.score == 0.0) == (found.pairs.is_empty() and total > 0)
+
+  tiled = tile(left, right, min_length, equal, hash)
+  spec paired = 2 * tiled.pairs.sum(pair => pair.size)
+  prove (paired == 0) == tiled.pairs.is_empty()
+  prove spans.total_size(tiled.left_unmatched) >= tiled.left_unmatched.size
+  prove spans.total_size(tiled.right_unmatched) >= tiled.right_unmatched.size
+  prove (paired == total) == (tiled.left_unmatched.is_empty() and tiled.right_unmatched.is_empty())
+  proof if total > 0 { ends_are_exact(paired, total) }
+  Scored { found: tiled, score: tiled.similarity() }
+}
+
+// A list has at most 2^48 items, which is too few for a share of two lists to round to 0 or 1.
+proof fn ends_are_exact(part: Int, whole: Int) {
+  require 0 <= part <= whole, 0 < whole <= 1 << 49
+
+  spec share = F64(part) / F64(whole)
+  claim if part == 0 { share == 0.0 }
+  claim if part > 0 { share > 0.0 }
+  claim if part < whole { share < 1.0 }
+  claim if part == whole { share == 1.0 }
+}
+
+pub data Scored { found: Tiling, score: F64 }
 
 // A claim can't name the calls of a parameter, so this passes them through functions that it can.
 pub fn watch_calls(

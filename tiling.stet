@@ -53,6 +53,10 @@ pub fn tile<T>(
     spans.covers(result.right_unmatched, at) != any pair in result.pairs { pair.has_right(at) }
   }
 
+  // On each side, the paired and the unmatched tokens add up to all of them.
+  claim result.pairs.sum(pair => pair.size) + spans.total_size(result.left_unmatched) == left.size
+  claim result.pairs.sum(pair => pair.size) + spans.total_size(result.right_unmatched) == right.size
+
   // The unpaired tokens hold no common run that reaches the minimum.
   claim if is_hash_valid { not result.leaves_a_run(left, right, min_length, equal) }
 

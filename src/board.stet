@@ -18,6 +18,8 @@ pub type Board {
   claim every at, is_paired in @right_paired {
     is_paired == any pair in @pairs { pair.has_right(at) }
   }
+  claim @left_paired.count(is_paired => is_paired) == @pairs.sum(pair => pair.size)
+  claim @right_paired.count(is_paired => is_paired) == @pairs.sum(pair => pair.size)
 
 pub fn Board.new(left_size: Size, right_size: Size) -> Board {
   claim result.pairs.is_empty()

@@ -7,10 +7,12 @@ pub data Span { start: Size, end: Size }
 pub fn unpaired(is_paired: [Bool]) -> List<Span> {
   claim are_separate(result, is_paired.size)
   claim every at in 0..is_paired.size { covers(result, at) == not is_paired[at] }
+  claim total_size(result) == is_paired.size - is_paired.count(mark => mark)
 
   var spans = List<Span>(), start = 0
   for end in 0..is_paired.size {
     invariant start <= end and are_separate(spans, start - 1)
+    invariant total_size(spans) == start - is_paired[..end].count(mark => mark)
 
     if not is_paired[end] { continue }
     if start < end { spans.push(Span { start, end }) }
@@ -24,6 +26,8 @@ pub fn unpaired(is_paired: [Bool]) -> List<Span> {
 pub spec fn covers(spans: [Span], at: Int) -> Bool {
   any span in spans { span.start <= at < span.end }
 }
+
+pub spec fn total_size(spans: [Span]) -> Int { spans.sum(span => span.end - span.start) }
 
 // The spans are in order, and none is empty, touches another or ends after `size`.
 pub spec fn are_separate(spans: [Span], size: Int) -> Bool {
