@@ -4,10 +4,9 @@
 // stretches that survived a sieve at some size, and the next level sifts only those, at a larger
 // one. So a passage is looked at only a few times, however many other sizes get a round.
 import ./board { Board, Pair }
-import ./rolling { Prefixes, Width }
-import ./rounds { Round, Window }
+import ./rolling { Prefixes }
+import ./rounds { Round }
 import ./sieve { Side, Stretches }
-import ./spans { Span }
 
 // No match that's left is longer than `longest`.
 pub type Search {
@@ -19,7 +18,6 @@ pub type Search {
 }
   claim every level in @levels { @min_length <= level.stretches.size <= @longest }
   claim are_rising(@levels)
-  claim every level in @levels { level.stretches.are_staggered() }
   claim if @levels.first() is some(level) {
     level.stretches.size == @min_length
   } else {
@@ -39,12 +37,7 @@ pub fn Search.new<T>(left: [T], right: [T], min_length: Int, hash: pure fn(T) ->
   longest = min(left.size, right.size)
   var levels = List<Level>()
   if min_length <= longest {
-    whole = Stretches {
-      size: min_length,
-      left: [Span { start: 0, end: left.size }],
-      right: [Span { start: 0, end: right.size }],
-    }
-
+    whole = Stretches.whole(min_length, left.size, right.size)
     levels.push(Level { stretches: whole, pair_count: none })
   }
 
@@ -104,11 +97,7 @@ pub fn Search.next_round(edit self, paired: Board) -> Round? {
     @longest = min(@longest, stretches.longest_possible())
     if @longest == size {
       @longest -= 1
-      return Round {
-        size,
-        left: windows_in(left, stretches.left, size),
-        right: windows_in(right, stretches.right, size),
-      }
+      return stretches.round(left, right)
     }
 
     if @longest > size {
@@ -131,19 +120,7 @@ fn size_between(low: Size, high: Size) -> Size {
   mean.ceil().to_int_clamped(low + 1, high)
 }
 
-fn windows_in(side: Side, stretches: [Span], size: Size) -> List<Window> {
-  proved require sieve.are_staggered(stretches, size)
-  claim rounds.are_in_order(result) and side.all_listed(result, stretches, size)
-
-  var windows = List<Window>(), visited: sieve.Visited = proof_only([])
-  side.each_window(stretches, Width.new(size), edit visited, window => {
-    invariant windows == visited
-
-    windows.push(window)
-  })
-
-  windows
-}
+// The claims are written in terms of these definitions.
 
 pub spec fn Search.is_candidate(self, pair: Pair, paired: Board) -> Bool {
   sieve.is_candidate(pair, @left_side(paired), @right_side(paired))

@@ -1,7 +1,7 @@
 // Narrows a sequence down to the stretches where a match of some size could still be.
 import ./board { Pair }
 import ./rolling { Prefixes, Width, fingerprint_of }
-import ./rounds { Window, are_in_order, has_window, is_free }
+import ./rounds { Round, Window, are_in_order, has_window, is_free }
 import ./spans { Span }
 
 part proofs/sieve
@@ -12,14 +12,25 @@ pub data Side { prefixes: read Prefixes, is_paired: [Bool] }
 // Every match of `size` tokens or more lies inside one of the left stretches and one of the right
 // ones. That stays true as tokens get paired. Neighboring stretches may overlap, by less than
 // `size`.
-pub data Stretches { size: Size, left: List<Span>, right: List<Span> } where size > 0
+pub type Stretches { pub readonly size: Size, left: List<Span>, right: List<Span> } where size > 0
+  claim are_staggered(@left, @size) and are_staggered(@right, @size)
+
+// Returns all of each sequence, as one stretch.
+pub fn Stretches.whole(size: Size, left_size: Size, right_size: Size) -> Stretches {
+  require size > 0
+
+  Stretches {
+    size,
+    left: [Span { start: 0, end: left_size }],
+    right: [Span { start: 0, end: right_size }],
+  }
+}
 
 // Returns the stretches for the same size or a larger one. They keep only the unpaired windows
 // whose fingerprint seems to be on the other side too.
 pub fn Stretches.sift(self, size: Size, left: Side, right: Side) -> Stretches {
   require size >= @size
-  proved require @are_staggered()
-  claim result.size == size and result.are_staggered()
+  claim result.size == size
   claim if @miss_nothing(left, right) { result.miss_nothing(left, right) }
 
   width = Width.new(size)
@@ -106,12 +117,38 @@ fn longest_of(stretches: [Span], at_least: Size) -> Size {
   longest
 }
 
+// Returns the round that tries the stretches' unpaired windows.
+pub fn Stretches.round(self, left: Side, right: Side) -> Round {
+  claim result.size == @size and result.is_in_order()
+  claim if @miss_nothing(left, right) {
+    every pair: Pair {
+      if pair.size == @size and is_candidate(pair, left, right) { result.proposes(pair) }
+    }
+  }
+
+  Round { size: @size, left: left.windows_in(@left, @size), right: right.windows_in(@right, @size) }
+}
+
+fn Side.windows_in(self, stretches: [Span], size: Size) -> List<Window> {
+  proved require are_staggered(stretches, size)
+  claim are_in_order(result) and @all_listed(result, stretches, size)
+
+  var windows = List<Window>(), visited: Visited = proof_only([])
+  @each_window(stretches, Width.new(size), edit visited, window => {
+    invariant windows == visited
+
+    windows.push(window)
+  })
+
+  windows
+}
+
 // The windows that each_window has visited so far, for the invariants of its closure to refer to.
 // An iterator wouldn't need this, but takes twice as long.
-pub type Visited = ProofOnly<List<Window>>
+type Visited = ProofOnly<List<Window>>
 
 // Visits each unpaired window that lies inside one of the stretches, in order of position.
-pub fn Side.each_window(
+fn Side.each_window(
   self,
   stretches: [Span],
   width: Width,
@@ -224,28 +261,24 @@ pub spec fn Stretches.hold(self, pair: Pair) -> Bool {
   encloses(@left, pair.left, pair.size) and encloses(@right, pair.right, pair.size)
 }
 
-pub spec fn Stretches.are_staggered(self) -> Bool {
-  are_staggered(@left, @size) and are_staggered(@right, @size)
-}
-
 // Each stretch's windows of this size start after those of the stretch before it, with a gap.
-pub spec fn are_staggered(stretches: [Span], size: Int) -> Bool {
+spec fn are_staggered(stretches: [Span], size: Int) -> Bool {
   every later in 0..stretches.size {
     every earlier in 0..later { stretches[earlier].end - size + 1 < stretches[later].start }
   }
 }
 
-pub spec fn Side.all_listed(self, windows: [Window], stretches: [Span], size: Int) -> Bool {
+spec fn Side.all_listed(self, windows: [Window], stretches: [Span], size: Int) -> Bool {
   every start: Size {
     if @offers(stretches, start, size) { has_window(windows, start, @fingerprint(start, size)) }
   }
 }
 
-pub spec fn Side.offers(self, stretches: [Span], start: Int, size: Int) -> Bool {
+spec fn Side.offers(self, stretches: [Span], start: Int, size: Int) -> Bool {
   @is_unpaired(start, size) and encloses(stretches, start, size)
 }
 
-pub spec fn Side.fingerprint(self, start: Int, size: Int) -> u64 {
+spec fn Side.fingerprint(self, start: Int, size: Int) -> u64 {
   require @is_unpaired(start, size)
 
   u64(fingerprint_of(@prefixes.hashes[start..start + size]))

@@ -3,7 +3,6 @@ part of sieve
 
 // Each window of a longer candidate is a candidate itself.
 proof fn longer_candidates_are_held(kept: Stretches, left: Side, right: Side) {
-  require kept.are_staggered()
   require every pair: Pair {
     if pair.size == kept.size and is_candidate(pair, left, right) { kept.hold(pair) }
   }
@@ -18,7 +17,7 @@ proof fn longer_candidates_are_held(kept: Stretches, left: Side, right: Side) {
 }
 
 proof fn candidate_is_held(long: Pair, kept: Stretches, left: Side, right: Side) {
-  require kept.are_staggered(), long.size >= kept.size, is_candidate(long, left, right)
+  require long.size >= kept.size, is_candidate(long, left, right)
   require every pair: Pair {
     if pair.size == kept.size and is_candidate(pair, left, right) { kept.hold(pair) }
   }
