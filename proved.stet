@@ -91,6 +91,22 @@ pub fn watch_calls(
   tile(left, right, min_length, (a, b) => call_equal(a, b, equal), token => call_hash(token, hash))
 }
 
+// The other claims are about calls that return, and this says that they all do. The limit is how
+// many entries a Map can hold.
+pub fn always_answers(
+  left: [Int],
+  right: [Int],
+  min_length: MinLength,
+  equal: pure fn(Int, Int) -> Bool,
+  hash: pure fn(Int) -> u64,
+) -> F64 {
+  require right.size < 1 << 32
+  claim never panics
+  claim terminates
+
+  tile(left, right, min_length, equal, hash).similarity()
+}
+
 fn call_equal(a: Int, b: Int, equal: pure fn(Int, Int) -> Bool) -> Bool { equal(a, b) }
 
 fn call_hash(token: Int, hash: pure fn(Int) -> u64) -> u64 { hash(token) }

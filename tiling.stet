@@ -104,13 +104,13 @@ pub fn tile<T>(
 
 // Returns the share of both sequences' tokens that are paired, from 0 to 1. Two empty sequences
 // score 1, since neither has anything that the other lacks.
-pub fn Tiling.similarity(self) -> F64 {
+pub inline fn Tiling.similarity(self) -> F64 {
   paired = 2 * @pairs.sum(pair => pair.size)
   total = paired + token_count(@left_unmatched) + token_count(@right_unmatched)
   if total == 0 { 1.0 } else { F64(paired) / F64(total) }
 }
 
-fn token_count(unmatched: [Span]) -> Int { unmatched.sum(span => span.end - span.start) }
+inline fn token_count(unmatched: [Span]) -> Int { unmatched.sum(span => span.end - span.start) }
 
 // Tokens that are equal have the same hash.
 pub spec fn is_valid_hash<T: Exact>(

@@ -41,7 +41,7 @@ pub fn Round.play<T>(
 
   var right_starts = starts_by_fingerprint(@right)
   for at, window in @left {
-    invariant paired.extends(old paired)
+    invariant paired.extends(old paired) and has_only(right_starts, @right)
     invariant if is_due {
       are_best_first(paired.pairs, left, right, equal)
         and every _, starts in right_starts { are_falling(starts) }
@@ -68,12 +68,15 @@ pub fn Round.play<T>(
 // The starts are stored last to first, so that the ones that get used can be popped.
 fn starts_by_fingerprint(windows: [Window]) -> Map<u64, List<Size>> {
   claim every window in windows { has_start(result, window.fingerprint, window.start) }
+  claim has_only(result, windows)
   claim if are_in_order(windows) {
     every _, starts in result { are_falling(starts) }
   }
 
   var table = Map<u64, List<Size>>()
   for at, window in reverse windows {
+    invariant has_only(table, windows) and table.size <= windows.size - at
+    invariant every _, starts in table { starts.size <= windows.size - at }
     invariant every done in at..windows.size {
       has_start(table, windows[done].fingerprint, windows[done].start)
     }
@@ -91,7 +94,7 @@ fn starts_by_fingerprint(windows: [Window]) -> Map<u64, List<Size>> {
 }
 
 // Pops the starts of right windows, until it comes to one that's still unpaired.
-fn drop_paired(edit starts: List<Size>, size: Size, paired: Board) {
+inline fn drop_paired(edit starts: List<Size>, size: Size, paired: Board) {
   proved require size > 0
   claim starts.is_prefix_of(old starts)
   claim every pair: Pair {
@@ -109,7 +112,7 @@ fn drop_paired(edit starts: List<Size>, size: Size, paired: Board) {
 
 // Pairs a left window with the first of the right ones that the board accepts. That's the first to
 // be tried, unless fingerprints have collided.
-fn add_first_match<T>(
+inline fn add_first_match<T>(
   edit paired: Board,
   left_start: Size,
   right_starts: [Size],
@@ -165,6 +168,14 @@ pub spec fn Round.proposes(self, pair: Pair) -> Bool {
   }
 }
 
+pub spec fn Round.fits(self, left_size: Int, right_size: Int) -> Bool {
+  all_fit(@left, @size, left_size) and all_fit(@right, @size, right_size)
+}
+
+pub spec fn all_fit(windows: [Window], size: Int, token_count: Int) -> Bool {
+  windows.size <= token_count and every window in windows { window.start + size <= token_count }
+}
+
 pub spec fn Round.is_in_order(self) -> Bool { are_in_order(@left) and are_in_order(@right) }
 
 pub spec fn are_in_order(windows: [Window]) -> Bool {
@@ -179,6 +190,14 @@ pub spec fn has_window(windows: [Window], start: Int, fingerprint: u64) -> Bool 
 
 spec fn has_start(table: Map<u64, List<Size>>, fingerprint: u64, start: Size) -> Bool {
   table.get(fingerprint) is some(starts) and starts.has(start)
+}
+
+spec fn has_only(table: Map<u64, List<Size>>, windows: [Window]) -> Bool {
+  every _, starts in table {
+    every start in starts {
+      any window in windows { window.start == start }
+    }
+  }
 }
 
 spec fn are_falling(starts: [Size]) -> Bool {

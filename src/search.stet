@@ -18,6 +18,8 @@ pub type Search {
 }
   claim every level in @levels { @min_length <= level.stretches.size <= @longest }
   claim are_rising(@levels)
+  claim every level in @levels { level.stretches.fit(@left.hashes.size, @right.hashes.size) }
+  claim every depth, level in @levels { depth < level.stretches.size }
   claim if @levels.first() is some(level) {
     level.stretches.size == @min_length
   } else {

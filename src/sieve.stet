@@ -30,7 +30,7 @@ pub fn Stretches.whole(size: Size, left_size: Size, right_size: Size) -> Stretch
 // whose fingerprint seems to be on the other side too.
 pub fn Stretches.sift(self, size: Size, left: Side, right: Side) -> Stretches {
   require size >= @size
-  claim result.size == size
+  claim result.size == size and result.fit(left.prefixes.hashes.size, right.prefixes.hashes.size)
   claim if @miss_nothing(left, right) { result.miss_nothing(left, right) }
 
   width = Width.new(size)
@@ -48,6 +48,7 @@ pub fn Stretches.sift(self, size: Size, left: Side, right: Side) -> Stretches {
   var on_both = Filter.new(window_count(@right, size)), right_kept = List<Span>()
   right.each_window(@right, width, edit visited, window => {
     invariant are_built_up_to(right_kept, next_start(visited), size)
+    invariant all_end_by(right_kept, right.prefixes.hashes.size)
     invariant every seen in visited {
       if on_left.may_have(seen.fingerprint) {
         on_both.may_have(seen.fingerprint) and encloses(right_kept, seen.start, size)
@@ -70,6 +71,7 @@ pub fn Stretches.sift(self, size: Size, left: Side, right: Side) -> Stretches {
   if not right_kept.is_empty() {
     left.each_window(@left, width, edit visited, window => {
       invariant are_built_up_to(left_kept, next_start(visited), size)
+      invariant all_end_by(left_kept, left.prefixes.hashes.size)
       invariant every seen in visited {
         if on_both.may_have(seen.fingerprint) { encloses(left_kept, seen.start, size) }
       }
@@ -120,6 +122,7 @@ fn longest_of(stretches: [Span], at_least: Size) -> Size {
 // Returns the round that tries the stretches' unpaired windows.
 pub fn Stretches.round(self, left: Side, right: Side) -> Round {
   claim result.size == @size and result.is_in_order()
+  claim result.fits(left.is_paired.size, right.is_paired.size)
   claim if @miss_nothing(left, right) {
     every pair: Pair {
       if pair.size == @size and is_candidate(pair, left, right) { result.proposes(pair) }
@@ -130,12 +133,14 @@ pub fn Stretches.round(self, left: Side, right: Side) -> Round {
 }
 
 fn Side.windows_in(self, stretches: [Span], size: Size) -> List<Window> {
-  proved require are_staggered(stretches, size)
+  proved require size > 0, are_staggered(stretches, size)
   claim are_in_order(result) and @all_listed(result, stretches, size)
+  claim rounds.all_fit(result, size, @is_paired.size)
 
   var windows = List<Window>(), visited: Visited = proof_only([])
   @each_window(stretches, Width.new(size), edit visited, window => {
-    invariant windows == visited
+    invariant windows == visited and windows.size <= next_start(visited)
+    invariant rounds.all_fit(windows, size, @is_paired.size)
 
     windows.push(window)
   })
@@ -186,6 +191,19 @@ fn Side.each_window(
 }
 
 fn window_count(stretches: [Span], size: Size) -> Size {
+  proved require size > 0, are_staggered(stretches, size)
+  claim every limit: Size {
+    if all_end_by(stretches, limit) { result <= limit }
+  }
+
+  prove every limit: Size {
+    if all_end_by(stretches, limit) {
+      stretches.sum(stretch => max(stretch.end - stretch.start - size + 1, 0)) <= limit
+    }
+  } by {
+    windows_are_few(stretches, size, limit)
+  }
+
   stretches.sum(stretch => max(stretch.end - stretch.start - size + 1, 0))
 }
 
@@ -289,6 +307,14 @@ pub spec fn Side.is_unpaired(self, start: Int, size: Int) -> Bool {
     and every at in start..start + size { not @is_paired[at] }
 }
 
+pub spec fn Stretches.fit(self, left_size: Int, right_size: Int) -> Bool {
+  all_end_by(@left, left_size) and all_end_by(@right, right_size)
+}
+
+spec fn all_end_by(stretches: [Span], limit: Int) -> Bool {
+  every stretch in stretches { stretch.end <= limit }
+}
+
 spec fn encloses(stretches: [Span], start: Int, size: Int) -> Bool {
   any stretch in stretches { stretch.start <= start and start + size <= stretch.end }
 }
@@ -296,6 +322,7 @@ spec fn encloses(stretches: [Span], start: Int, size: Int) -> Bool {
 // The stretches are staggered, and made of windows that start before `limit`.
 spec fn are_built_up_to(stretches: [Span], limit: Int, size: Int) -> Bool {
   are_staggered(stretches, size)
+    and stretches.size <= limit
     and every stretch in stretches { stretch.start + size <= stretch.end < limit + size }
 }
 

@@ -40,3 +40,15 @@ proof fn neighbors_share_a_stretch(stretches: [Span], sifted_size: Int, start: I
   require encloses(stretches, start, size), encloses(stretches, start + 1, size)
   claim encloses(stretches, start, size + 1)
 }
+
+// No two stretches have a window at the same position.
+proof fn windows_are_few(stretches: [Span], size: Int, limit: Int) {
+  require are_staggered(stretches, size), limit >= 0
+  require every stretch in stretches { stretch.end - size < limit }
+  decreases stretches.size
+  claim stretches.sum(stretch => max(stretch.end - stretch.start - size + 1, 0)) <= limit
+
+  if stretches.last() is some(last) {
+    windows_are_few(stretches[..stretches.size - 1], size, min(limit, last.start))
+  }
+}
