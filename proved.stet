@@ -52,10 +52,7 @@ pub fn similarity_of<T>(
 
   tiled = tile(left, right, min_length, equal, hash)
   spec paired = 2 * tiled.pairs.sum(pair => pair.size)
-  prove (paired == 0) == tiled.pairs.is_empty()
-  prove spans.total_size(tiled.left_unmatched) >= tiled.left_unmatched.size
   prove spans.total_size(tiled.right_unmatched) >= tiled.right_unmatched.size
-  prove (paired == total) == (tiled.left_unmatched.is_empty() and tiled.right_unmatched.is_empty())
   proof if total > 0 { ends_are_exact(paired, total) }
   Scored { found: tiled, score: tiled.similarity() }
 }

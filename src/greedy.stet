@@ -60,8 +60,6 @@ pub proof fn has_one_answer<T: Exact>(
 
   turns = min(a.size, b.size)
   start_alike(turns, a, b, left, right, min_length, equal)
-  prove if turns < a.size { is_available(a[turns], b, left, right, equal) }
-  prove if turns < b.size { is_available(b[turns], a, left, right, equal) }
 }
 
 proof fn start_alike<T: Exact>(

@@ -27,8 +27,6 @@ pub fn Prefixes.of<T>(tokens: [T], hash: pure fn(T) -> u64) -> Prefixes {
     invariant fingerprints.size == at + 1
       and hashes.size == at
       and running == fingerprint_of(hashes)
-    invariant every done in 0..at { hashes[done] == hash(tokens[done]) }
-    invariant every end in 0..at + 1 { fingerprints[end] == fingerprint_of(hashes[..end]) }
 
     token_hash = hash(token)
     proof one_more_token(hashes, token_hash)

@@ -95,7 +95,6 @@ pub fn Search.next_round(edit self, paired: Board) -> Round? {
       level.stretches.sift(size, left, right)
     }
 
-    prove if missed_nothing { stretches.miss_nothing(left, right) }
     @longest = min(@longest, stretches.longest_possible())
     if @longest == size {
       @longest -= 1

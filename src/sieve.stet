@@ -91,7 +91,6 @@ pub fn Stretches.sift(self, size: Size, left: Side, right: Side) -> Stretches {
     prove every pair: Pair {
       if pair.size == size and is_candidate(pair, left, right) { kept.hold(pair) }
     } by {
-      prove left.offers(@left, pair.left, size) and right.offers(@right, pair.right, size)
       prove left.fingerprint(pair.left, size) == right.fingerprint(pair.right, size)
     }
 
@@ -173,9 +172,6 @@ fn Side.each_window(
     for start in stretch.start..stretch.end - width.size + 1 {
       invariant are_in_order(visited) and @all_listed(visited, stretches[..index], size)
       invariant next_start(visited) <= start
-      invariant every later in index + 1..stretches.size {
-        next_start(visited) <= stretches[later].start
-      }
 
       invariant every done in stretch.start..start {
         if @is_unpaired(done, size) { has_window(visited, done, @fingerprint(done, size)) }

@@ -52,8 +52,11 @@ pub proof fn same_if_same_tokens(a: [Span], b: [Span], size: Int) {
   }
 
   if a.last() is some(a_last) and b.last() is some(b_last) {
+    // Both end at the last token that's covered.
     prove a_last.end == b_last.end
     prove not covers(a, a_last.start - 1) and not covers(b, b_last.start - 1)
+
+    // Both start after the last gap before that.
     prove a_last.start == b_last.start
     same_if_same_tokens(a[..a.size - 1], b[..b.size - 1], a_last.start)
   }

@@ -4,10 +4,6 @@ part of rolling
 proof fn one_more_token(hashes: [u64], hash: u64) {
   claim fingerprint_of(hashes + [hash])
     == (fingerprint_of(hashes) * base % modulus + coefficient(hash)) % modulus
-
-  prove (hashes + [hash])[..hashes.size] == hashes
-
-  reducing_factors(polynomial(hashes), base)
 }
 
 proof fn removing_a_prefix(hashes: [u64], start: Int, end: Int) {
@@ -19,8 +15,6 @@ proof fn removing_a_prefix(hashes: [u64], start: Int, end: Int) {
     == (fingerprint_of(hashes[..end]) + modulus - before) % modulus
 
   polynomial_splits(hashes, start, end)
-  reducing_factors(polynomial(hashes[..start]), power)
-  subtracting_remainders(polynomial(hashes[..start]) * power, polynomial(hashes[start..end]))
 }
 
 proof fn polynomial_splits(hashes: [u64], start: Int, end: Int) {
@@ -29,11 +23,7 @@ proof fn polynomial_splits(hashes: [u64], start: Int, end: Int) {
   claim polynomial(hashes[..end])
     == polynomial(hashes[..start]) * Int(base).power(end - start) + polynomial(hashes[start..end])
 
-  if start < end {
-    polynomial_splits(hashes, start, end - 1)
-    prove hashes[..end][..end - 1] == hashes[..end - 1]
-    prove hashes[start..end][..end - start - 1] == hashes[start..end - 1]
-  }
+  if start < end { polynomial_splits(hashes, start, end - 1) }
 }
 
 proof fn halving_the_exponent(power: Int, square: Int, exponent: Int) {
@@ -48,26 +38,7 @@ proof fn halving_the_exponent(power: Int, square: Int, exponent: Int) {
   power_of_product(square, square, half)
   power_of_sum(square, half, half)
   power_of_remainder(square * square, half, modulus)
-  reducing_factors(next_power, next_square.power(half))
   if exponent % 2 == 1 {
     prove square.power(exponent) == square * (square * square).power(half)
-    reducing_factors(power * square, (square * square).power(half))
-  } else {
-    prove square.power(exponent) == (square * square).power(half)
-    reducing_factors(power, (square * square).power(half))
   }
-}
-
-proof fn reducing_factors(a: Int, b: Int) {
-  require a >= 0, b >= 0
-  claim (a % modulus) * (b % modulus) % modulus == a * b % modulus
-
-  reduced = (a % modulus) * (b % modulus)
-  quotient = a / modulus * b + (a % modulus) * (b / modulus) + reduced / modulus
-  division_is_unique(a * b, modulus, quotient, reduced % modulus)
-}
-
-proof fn subtracting_remainders(a: Int, b: Int) {
-  require a >= 0, b >= 0
-  claim ((a + b) % modulus + modulus - a % modulus) % modulus == b % modulus
 }

@@ -30,8 +30,12 @@ proof fn candidate_is_held(long: Pair, kept: Stretches, left: Side, right: Side)
     tail = Pair { left: long.left + 1, right: long.right + 1, size: long.size - 1 }
     candidate_is_held(head, kept, left, right)
     candidate_is_held(tail, kept, left, right)
-    neighbors_share_a_stretch(kept.left, kept.size, long.left, long.size - 1)
-    neighbors_share_a_stretch(kept.right, kept.size, long.right, long.size - 1)
+
+    // The head and the tail start a token apart, which is too close to be in different stretches.
+    prove kept.hold(long) by {
+      neighbors_share_a_stretch(kept.left, kept.size, long.left, long.size - 1)
+      neighbors_share_a_stretch(kept.right, kept.size, long.right, long.size - 1)
+    }
   }
 }
 

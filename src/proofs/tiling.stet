@@ -57,7 +57,5 @@ proof fn leaves_no_run<T: Exact>(
       prove spans.covers(found.left_unmatched, max(i, other.left))
       prove spans.covers(found.right_unmatched, max(j, other.right))
     }
-
-    prove not greedy.is_available(run, found.pairs, left, right, equal)
   }
 }
