@@ -23,6 +23,17 @@ test "generated sequences" (left: Letters, right: Letters, min_length: SmallMini
   expect agrees(left.map(letter => u8(letter)), right.map(letter => u8(letter)), min_length)
 }
 
+test "the score is the share of tokens that brute force pairs" (
+  left: Letters,
+  right: Letters,
+  min_length: SmallMinimum,
+) {
+  found = tiling.tile(left, right, min_length, (a, b) => a == b, letter => u64(letter))
+  paired = model.brute_force(left, right, min_length, (a, b) => a == b).sum(pair => pair.size)
+  mean_size = F64(left.size + right.size) / 2.0
+  expect found.similarity() == if mean_size == 0.0 { 1.0 } else { F64(paired) / mean_size }
+}
+
 // Returns the number's binary digits, apart from its leading 1.
 fn digits_of(number: Int) -> List<u8> { copy number.to_radix(2).bytes[1..] }
 
