@@ -29,6 +29,9 @@ pub fn hash_changes_no_answer<T>(
   one == other
 }
 
+pub data Scored { found: Tiling, score: F64 }
+
+// Anyone can build a Tiling, so the rules for its score are about the ones that tile returns.
 pub fn similarity_of<T>(
   left: [T],
   right: [T],
@@ -68,8 +71,6 @@ proof fn ends_are_exact(part: Int, whole: Int) {
   claim if part == whole { share == 1.0 }
 }
 
-pub data Scored { found: Tiling, score: F64 }
-
 // A claim can't name the calls of a parameter, so this passes them through functions that it can.
 pub fn watch_calls(
   left: [Int],
@@ -88,8 +89,13 @@ pub fn watch_calls(
   tile(left, right, min_length, (a, b) => call_equal(a, b, equal), token => call_hash(token, hash))
 }
 
+fn call_equal(a: Int, b: Int, equal: pure fn(Int, Int) -> Bool) -> Bool { equal(a, b) }
+
+fn call_hash(token: Int, hash: pure fn(Int) -> u64) -> u64 { hash(token) }
+
 // The other claims are about calls that return, and this says that they all do. The limit is how
-// many entries a Map can hold.
+// many entries a Map can hold. The package's `inline` functions are marked so for this proof, since
+// their indexes and sums are only safe for what their callers pass.
 pub fn always_answers(
   left: [Int],
   right: [Int],
@@ -103,7 +109,3 @@ pub fn always_answers(
 
   tile(left, right, min_length, equal, hash).similarity()
 }
-
-fn call_equal(a: Int, b: Int, equal: pure fn(Int, Int) -> Bool) -> Bool { equal(a, b) }
-
-fn call_hash(token: Int, hash: pure fn(Int) -> u64) -> u64 { hash(token) }
