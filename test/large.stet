@@ -22,7 +22,8 @@ fn check(
   if found.pairs != expected { fail WrongPairs { input } }
 }
 
-fn perfect_hash(token: Int) -> u64 { u64(token) }
+// The hashes here can't panic, or the proofs of tile would have to assume that they don't.
+fn perfect_hash(token: Int) -> u64 { u64.wrap(token) }
 
 // Distinct tokens are cut into passages of 1 to 500, which the right has in the opposite order.
 fn check_reversed_passages(total: Size) {
@@ -41,13 +42,27 @@ fn check_reversed_passages(total: Size) {
 
   expected = passages.filter(pair => pair.size >= 5).sorted_by(pair => (-pair.size, pair.left))
   check("reversed passages", left, right, 5, expected, perfect_hash)
-  check("a hash of four bits", left, right, 5, expected, token => splitmix.mix(u64(token)) % 16)
+  check(
+    "a hash of four bits",
+    left,
+    right,
+    5,
+    expected,
+    token => splitmix.mix(u64.wrap(token)) % 16,
+  )
 
-  // The left's quarters look alike to this hash, so each passage has three false matches.
-  check("false matches", left, right, 5, expected, token => u64(token % (total / 4)))
+  // Among a million tokens, this hash gives each passage three false matches.
+  check("false matches", left, right, 5, expected, token => u64.wrap(token % 250_000))
 
   long_pairs = expected.filter(pair => pair.size >= 300)
-  check("a hash of one bit", left, right, 300, long_pairs, token => splitmix.mix(u64(token)) % 2)
+  check(
+    "a hash of one bit",
+    left,
+    right,
+    300,
+    long_pairs,
+    token => splitmix.mix(u64.wrap(token)) % 2,
+  )
 }
 
 // Each copy of the phrase matches every copy on the other side, so there's neither the time nor the
@@ -57,7 +72,7 @@ fn check_repeated_phrase(copies: Size) {
   right = List.filled_by(3 * copies, at => [0, 1, 3][at % 3])
   expected = List.filled_by(copies, index => Pair { left: 3 * index, right: 3 * index, size: 2 })
   check("a repeated phrase", left, right, 2, expected, perfect_hash)
-  check("a phrase whose tokens collide", left, right, 2, expected, token => u64(max(token, 1)))
+  check("a phrase whose tokens collide", left, right, 2, expected, token => u64.wrap(max(token, 1)))
 }
 
 // The right has a run of zeros of each length. The left is all zeros, and is used up from its
