@@ -66,19 +66,43 @@ A poor hash, such as a constant, can take cubic time. The rolling hash isn't key
 built to collide can be slow too.
 
 ## What's proved
-For any `equal` and `hash` that return, on tokens of type Int, which stands in for the others:
+The claims are on `tile` in tiling.stet, and in proved.stet.
+
+For any `equal` and `hash`:
 - The two blocks of a pair are equal token for token, and at least `min_length` long. Each proposed
   pair is compared with `equal` before it's accepted, so this doesn't depend on any hash.
 - No token belongs to two pairs.
 - A token is in an unmatched span exactly when it's in no pair. The spans are in order, and none is
   empty or touches another.
-- `tile` doesn't loop forever.
+- The result's `similarity()` is the share of both sides' tokens that are paired, from 0 to 1. It's 1
+  exactly when nothing is unmatched, and 0 exactly when there are tokens but no pairs.
+- `hash` is called once for each token, and `equal` always gets the left token first.
+- `tile` doesn't loop forever. With fewer than 2^32 tokens in `right`, neither it nor its result's
+  `similarity()` panics.
 
-## What's only tested
-Finding the matches is only tested, as is the similarity score.
-- The pairs and their order are those of brute force (tests/model.tests), with good, poor and constant
-  hashes. That's tried on all short sequences of two kinds of token, and on generated longer ones.
-- The unpaired tokens hold no common run that reaches `min_length`.
-- Inputs of up to a million tokens get their known answers (test/large.stet).
+If equal tokens have the same hash, then also:
+- Nothing is missed: the unpaired tokens hold no common run that reaches `min_length`.
+- Each pair was the longest match that was left when it was taken, and of those the first on the
+  left, and then the first on the right. Only one list of pairs meets these rules
+  (src/greedy.stet), so it's the one that brute force finds.
+- Collisions change no answer: any two such hashes give the same pairs and the same unmatched spans.
 
-Some indexes and sums are checked at run time, where a bug in the package would panic.
+### Where the proofs stop
+- They're for tokens of type Int, which stands in for the others, since `tile` only passes tokens
+  to `equal` and `hash`.
+- They assume that `equal` and `hash` return, that `min_length` is at least 1, that memory doesn't
+  run out, and that Stet's standard library meets its own claims.
+- Nothing checks that your `hash` agrees with your `equal`.
+- They say nothing about the score of a `Tiling` that you build yourself.
+- They set no limit on time or memory. Those are only measured, by bench/main.stet.
+
+The build still checks some indexes and sums at run time.
+
+## What's tested
+- The pairs and their order are compared with brute force, with good, poor and constant hashes.
+  tests/agreement.tests tries all short sequences of two kinds of token, and generated longer ones,
+  including with an `equal` that isn't symmetric or isn't transitive. It compares the score too.
+  test/medium.stet tries 3,000 tokens a side (600 with a constant hash), and minimums of up to 150.
+- Inputs of up to a million tokens get their known answers, with perfect hashes and with ones that
+  collide (test/large.stet).
+- Bytes, words, floats and tokens that can't be copied are tried in tests/examples.tests.
