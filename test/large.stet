@@ -2,7 +2,7 @@
 import splitmix
 import tiling { Pair }
 
-data WrongPairs { input: Text }
+data WrongPairs { input: Text, hash: Hash }
 
 fn main() {
   check_reversed_passages(1_000_000)
@@ -10,20 +10,22 @@ fn main() {
   check_runs_of_every_length(400)
 }
 
-fn check(
-  input: Str,
-  left: [Int],
-  right: [Int],
-  min_length: Int,
-  expected: [Pair],
-  hash: pure fn(Int) -> u64,
-) {
-  found = tiling.tile(left, right, min_length, (a, b) => a == b, hash)
-  if found.pairs != expected { fail WrongPairs { input } }
+fn check(input: Str, left: [Int], right: [Int], min_length: Int, expected: [Pair], hash: Hash) {
+  found = tiling.tile(left, right, min_length, (a, b) => a == b, token => hash.of(u64.wrap(token)))
+  if found.pairs != expected { fail WrongPairs { input, hash } }
 }
 
-// The hashes here can't panic, or the proofs of tile would have to assume that they don't.
-fn perfect_hash(token: Int) -> u64 { u64.wrap(token) }
+type Hash = perfect | four_bits | one_bit | repeating | zero_as_one
+
+fn Hash.of(self, token: u64) -> u64 {
+  match self {
+    :perfect => token
+    :four_bits => splitmix.mix(token) % 16
+    :one_bit => splitmix.mix(token) % 2
+    :repeating => token % 250_000  // Among a million tokens, each passage has three false matches.
+    :zero_as_one => max(token, 1)
+  }
+}
 
 // Distinct tokens are cut into passages of 1 to 500, which the right has in the opposite order.
 fn check_reversed_passages(total: Size) {
@@ -41,28 +43,12 @@ fn check_reversed_passages(total: Size) {
   }
 
   expected = passages.filter(pair => pair.size >= 5).sorted_by(pair => (-pair.size, pair.left))
-  check("reversed passages", left, right, 5, expected, perfect_hash)
-  check(
-    "a hash of four bits",
-    left,
-    right,
-    5,
-    expected,
-    token => splitmix.mix(u64.wrap(token)) % 16,
-  )
-
-  // Among a million tokens, this hash gives each passage three false matches.
-  check("false matches", left, right, 5, expected, token => u64.wrap(token % 250_000))
+  for hash in [Hash.perfect, :four_bits, :repeating] {
+    check("reversed passages", left, right, 5, expected, hash)
+  }
 
   long_pairs = expected.filter(pair => pair.size >= 300)
-  check(
-    "a hash of one bit",
-    left,
-    right,
-    300,
-    long_pairs,
-    token => splitmix.mix(u64.wrap(token)) % 2,
-  )
+  check("long reversed passages", left, right, 300, long_pairs, :one_bit)
 }
 
 // Each copy of the phrase matches every copy on the other side, so there's neither the time nor the
@@ -71,8 +57,9 @@ fn check_repeated_phrase(copies: Size) {
   left = List.filled_by(3 * copies, at => [0, 1, 2][at % 3])
   right = List.filled_by(3 * copies, at => [0, 1, 3][at % 3])
   expected = List.filled_by(copies, index => Pair { left: 3 * index, right: 3 * index, size: 2 })
-  check("a repeated phrase", left, right, 2, expected, perfect_hash)
-  check("a phrase whose tokens collide", left, right, 2, expected, token => u64.wrap(max(token, 1)))
+  for hash in [Hash.perfect, :zero_as_one] {
+    check("a repeated phrase", left, right, 2, expected, hash)
+  }
 }
 
 // The right has a run of zeros of each length. The left is all zeros, and is used up from its
@@ -91,5 +78,5 @@ fn check_runs_of_every_length(longest: Size) {
     used += size
   }
 
-  check("runs of every length", List.filled(used, 0), right, 1, expected, perfect_hash)
+  check("runs of every length", List.filled(used, 0), right, 1, expected, :perfect)
 }
