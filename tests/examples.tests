@@ -97,6 +97,13 @@ test "a token that doesn't equal itself is never paired" {
   expect found.pairs == [Pair { left: 0, right: 0, size: 2 }, Pair { left: 3, right: 3, size: 1 }]
 }
 
+test "one NaN among many readings doesn't hold up the rest" {
+  readings = List.filled_by(20_000, at => if at == 8000 { 0.0 / 0.0 } else { F64(at) })
+  found = tiling.tile(readings, readings, 5, (a, b) => a == b, reading => reading.bits())
+  expect found.pairs
+    == [Pair { left: 8001, right: 8001, size: 11_999 }, Pair { left: 0, right: 0, size: 8000 }]
+}
+
 unique type Event { name: Text }
 
 test "tokens needn't be copyable or have an == of their own" {
