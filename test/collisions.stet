@@ -1,0 +1,73 @@
+// Changes some tokens in a way that the hash doesn't see, and expects the answer that a perfect
+// hash gives, without a long wait.
+import random
+import tasks
+import tiling { Tiling }
+
+data Case { shape: Shape, changes: Int, min_length: Int }
+data WrongAnswer { case: Case }
+data TooSlow { case: Case }
+
+type Shape = in_place | long_passages_moved | short_passages_moved
+
+const size = 100_000
+const vocabulary = 1 << 16
+
+// Each case should take well under a second, which leaves room for a slow machine.
+const limits = tasks.Limits { cpu: :total(5s) }
+
+fn main() {
+  var rng = random.new(1)
+  for shape in Shape.all {
+    for changes in [1, 3, 10, 100, 1000] {
+      for min_length in [1, rng.between(2, 10), rng.between(11, 200)] {
+        check(Case { shape, changes, min_length }, edit rng)
+      }
+    }
+  }
+}
+
+fn check(case: Case, edit rng: random.Rng) {
+  var (left, right) = case.shape.draw(edit rng)
+  for _ in 0..case.changes {
+    edit side = if rng.chance(0.5) { left } else { right }
+
+    // Early tokens are favored, since the tie rule tries them first.
+    side[rng.below(side.size >> rng.below(8))] += vocabulary
+  }
+
+  expected = tiling.tile(left, right, case.min_length, (a, b) => a == b, token => u64.wrap(token))
+  found = tasks.isolated(
+    limits,
+    f: () => tile_with_collisions(left, right, case.min_length),
+  ) catch tasks.StopReport(_) {
+    fail TooSlow { case }
+  }
+
+  if found != expected { fail WrongAnswer { case } }
+}
+
+fn tile_with_collisions(left: [Int], right: [Int], min_length: Int) -> Tiling {
+  tiling.tile(left, right, min_length, (a, b) => a == b, token => u64.wrap(token % vocabulary))
+}
+
+fn Shape.draw(self, edit rng: random.Rng) -> (List<Int>, List<Int>) {
+  draft = List.filled_by(size, _ => rng.below(2 << rng.below(16)))
+  match self {
+    :in_place => (draft, draft)
+    :long_passages_moved => (draft, shuffled(draft, 20_000, edit rng))
+    :short_passages_moved => (draft, shuffled(draft, 1000, edit rng))
+  }
+}
+
+fn shuffled(tokens: [Int], longest_piece: Int, edit rng: random.Rng) -> List<Int> {
+  var pieces = List<List<Int>>(), at = 0
+  while at < tokens.size {
+    piece = tokens[at..].first_items(rng.between(1, longest_piece))
+    pieces.push(piece)
+    at += piece.size
+  }
+
+  rng.shuffle(edit pieces)
+  pieces.join([])
+}
