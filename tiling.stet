@@ -4,6 +4,7 @@ pub module
 
 import ./src/board { Board }
 import ./src/greedy
+import ./src/mismatches { Mismatches }
 import ./src/search { Search }
 import ./src/spans
 
@@ -69,13 +70,13 @@ pub fn tile<T>(
 
   claim terminates
 
-  var paired = Board.new(left.size, right.size)
+  var paired = Board.new(left.size, right.size), mismatches = Mismatches.new()
   var sizes = Search.new(left, right, min_length, hash)
   proof matches_are_candidates(sizes, paired, left, right, equal, hash)
-  while sizes.next_round(paired) is some(round) {
+  while sizes.next_round(paired, edit mismatches, left, right, equal) is some(round) {
     decreases sizes.longest
     invariant sizes.left.are_of(left, hash) and sizes.right.are_of(right, hash)
-    invariant sizes.misses_nothing(paired)
+    invariant sizes.misses_nothing(paired, left, right, equal)
     invariant if is_hash_valid {
       greedy.are_best_first(paired.pairs, left, right, equal)
         and greedy.none_left(sizes.longest + 1, paired.pairs, left, right, equal)
@@ -87,8 +88,8 @@ pub fn tile<T>(
     }
 
     spec before = paired
-    round.play(edit paired, left, right, equal)
-    proof search.still_misses_nothing(sizes, before, paired)
+    round.play(edit paired, edit mismatches, left, right, equal)
+    proof search.still_misses_nothing(sizes, before, paired, left, right, equal)
     proof matches_are_candidates(sizes, paired, left, right, equal, hash)
   }
 

@@ -38,6 +38,9 @@ pub fn Prefixes.of<T>(tokens: [T], hash: pure fn(T) -> u64) -> Prefixes {
   Prefixes { fingerprints, hashes: proof_only(hashes) }
 }
 
+// Returns the number of tokens.
+pub fn Prefixes.size(self) -> Size { @fingerprints.size - 1 }
+
 // Mixing spreads out hashes that follow a pattern, such as small numbers used as they are.
 fn coefficient(hash: u64) -> u64 { splitmix.mix(hash) >> 3 }
 

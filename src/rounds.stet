@@ -1,6 +1,7 @@
 // A round takes every match of one size, once there are no longer ones left.
 import ./board { Board, Pair }
 import ./greedy { are_best_first, is_available, none_left }
+import ./mismatches { Mismatches }
 
 // Consecutive tokens that may have a match on the other side.
 pub data Window { start: Size, fingerprint: u64 }
@@ -13,6 +14,7 @@ pub data Round { size: Size, left: List<Window>, right: List<Window> } where siz
 pub fn Round.play<T>(
   self,
   edit paired: Board,
+  edit mismatches: Mismatches,
   left: [T],
   right: [T],
   equal: pure fn(T, T) -> Bool,
@@ -61,8 +63,85 @@ pub fn Round.play<T>(
     if not is_free(paired.left_paired, window.start, @size) { continue }
     edit starts = right_starts.get(window.fingerprint) else continue
     drop_paired(edit starts, @size, paired)
-    add_first_match(edit paired, window.start, starts, @size, left, right, equal)
+    add_first_match(edit paired, edit mismatches, window.start, starts, @size, left, right, equal)
   }
+}
+
+// Returns the left windows that equal a right one, or that overlap an earlier one that does.
+// Finding a match takes `size` comparisons, which is too many to spend on every window.
+pub fn Round.plausible_left<T>(
+  self,
+  edit mismatches: Mismatches,
+  left: [T],
+  right: [T],
+  equal: pure fn(T, T) -> Bool,
+) -> List<Window> {
+  claim result.size <= @left.size and every window in result { @left.has(window) }
+  claim if @is_in_order() { are_in_order(result) }
+  claim every pair: Pair {
+    if @proposes(pair) and pair.is_match(left, right, equal) {
+      any window in result { window.start == pair.left }
+    }
+  }
+
+  right_starts = starts_by_fingerprint(@right)
+  var kept = List<Window>(), trusted_until = 0
+  for at, window in @left {
+    invariant kept.size <= at and every earlier in kept { @left[..at].has(earlier) }
+    invariant if @is_in_order() { are_in_order(kept) }
+    invariant every done in 0..at {
+      kept.has(@left[done]) or every pair: Pair {
+        if pair.left == @left[done].start
+            and pair.size == @size
+            and has_start(right_starts, @left[done].fingerprint, pair.right) {
+          not pair.is_match(left, right, equal)
+        }
+      }
+    }
+
+    if window.start >= trusted_until {
+      starts = right_starts.get(window.fingerprint) else continue
+      if not has_match(window.start, starts, @size, edit mismatches, left, right, equal) {
+        continue
+      }
+
+      trusted_until = window.start + @size
+    }
+
+    kept.push(window)
+  }
+
+  kept
+}
+
+// Says whether a left window equals any of the right ones.
+inline fn has_match<T>(
+  left_start: Size,
+  right_starts: [Size],
+  size: Size,
+  edit mismatches: Mismatches,
+  left: [T],
+  right: [T],
+  equal: pure fn(T, T) -> Bool,
+) -> Bool {
+  claim result or every pair: Pair {
+    if pair.left == left_start and pair.size == size and right_starts.has(pair.right) {
+      not pair.is_match(left, right, equal)
+    }
+  }
+
+  for at, start in right_starts {
+    invariant every tried: Pair {
+      if tried.left == left_start and tried.size == size and right_starts[..at].has(tried.right) {
+        not tried.is_match(left, right, equal)
+      }
+    }
+
+    proposed = Pair { left: left_start, right: start, size }
+    if not mismatches.find_in(proposed, left, right, equal) { return true }
+  }
+
+  false
 }
 
 // The starts are stored last to first, so that the ones that get used can be popped.
@@ -114,6 +193,7 @@ inline fn drop_paired(edit starts: List<Size>, size: Size, paired: Board) {
 // be tried, unless fingerprints have collided.
 inline fn add_first_match<T>(
   edit paired: Board,
+  edit mismatches: Mismatches,
   left_start: Size,
   right_starts: [Size],
   size: Size,
@@ -152,7 +232,9 @@ inline fn add_first_match<T>(
       }
     }
 
-    if paired.try_add(Pair { left: left_start, right: start, size }, left, right, equal) { return }
+    proposed = Pair { left: left_start, right: start, size }
+    if mismatches.find_in(proposed, left, right, equal) { continue }
+    if paired.try_add(proposed, left, right, equal) { return }
   }
 }
 

@@ -2,8 +2,10 @@
 //
 // It's a binary search on the size that keeps what it learns. Each level of a stack holds the
 // stretches that survived a sieve at some size, and the next level sifts only those, at a larger
-// one. So a passage is looked at only a few times, however many other sizes get a round.
+// one. So a passage is looked at only a few times, however many other sizes get a round. Once
+// fingerprints have collided, each level is also confirmed with `equal`.
 import ./board { Board, Pair }
+import ./mismatches { Mismatches }
 import ./rolling { Prefixes }
 import ./rounds { Round }
 import ./sieve { Side, Stretches }
@@ -27,14 +29,14 @@ pub type Search {
   }
 
 // pair_count is how many pairs there were when the stretches were sifted, or none if they never
-// were.
-type Level { stretches: Stretches, pair_count: Size? }
+// were. Confirming them once is enough, since pairing tokens makes no new windows.
+type Level { stretches: Stretches, pair_count: Size?, is_confirmed: Bool = false }
 
 pub fn Search.new<T>(left: [T], right: [T], min_length: Int, hash: pure fn(T) -> u64) -> Search {
   require min_length >= 1
   claim result.min_length == min_length and result.longest == min(left.size, right.size)
   claim result.left.are_of(left, hash) and result.right.are_of(right, hash)
-  claim every paired: Board { result.misses_nothing(paired) }
+  claim every paired: Board { result.holds_every_candidate(paired) }
 
   longest = min(left.size, right.size)
   var levels = List<Level>()
@@ -54,56 +56,74 @@ pub fn Search.new<T>(left: [T], right: [T], min_length: Int, hash: pure fn(T) ->
 
 // Returns the round for the largest size that may have a match, or none if no size does. Each round
 // has to be played on the board before the next one is asked for.
-pub fn Search.next_round(edit self, paired: Board) -> Round? {
-  spec missed_nothing = (old self).misses_nothing(paired)
+pub fn Search.next_round<T>(
+  edit self,
+  paired: Board,
+  edit mismatches: Mismatches,
+  left: [T],
+  right: [T],
+  equal: pure fn(T, T) -> Bool,
+) -> Round? {
+  spec missed_nothing = (old self).misses_nothing(paired, left, right, equal)
 
+  require paired.left_paired.size == left.size, paired.right_paired.size == right.size
+  require @left.size() == left.size, @right.size() == right.size
   claim @min_length == old @min_length
     and identical(@left, old @left)
     and identical(@right, old @right)
   claim if result is some(round) { round.size >= @min_length and @longest < old @longest }
   claim if result is some(round) {
-    round.is_in_order() and @longest == round.size - 1
+    round.is_in_order() and round.fits(left.size, right.size) and @longest == round.size - 1
   } else {
     @longest < @min_length
   }
 
-  // It only passes over sizes that have no candidate, and a round has all of those of its size.
+  // It only passes over sizes that have no match, and a round has all of those of its size.
   claim if missed_nothing {
-    @misses_nothing(paired) and every pair: Pair {
-      if @longest < pair.size <= old @longest and @is_candidate(pair, paired) {
+    @misses_nothing(paired, left, right, equal) and every pair: Pair {
+      if @longest < pair.size <= old @longest and @is_open(pair, paired, left, right, equal) {
         result is some(round) and round.proposes(pair)
       }
     }
   }
 
-  left = Side { prefixes: @left, is_paired: paired.left_paired }
-  right = Side { prefixes: @right, is_paired: paired.right_paired }
+  left_side = Side { prefixes: @left, is_paired: paired.left_paired }
+  right_side = Side { prefixes: @right, is_paired: paired.right_paired }
   pair_count = paired.pairs.size
   while @levels.pop() is some(level) {
     // Each pass either lowers the limit or adds a level that's closer to it.
     decreases (@longest, @longest - (@levels.last()?.stretches.size else 0))
     invariant if missed_nothing {
-      all_miss_nothing(@levels, left, right) and every pair: Pair {
-        if @longest < pair.size <= old @longest { not sieve.is_candidate(pair, left, right) }
+      all_miss_nothing(@levels, left_side, right_side, left, right, equal) and every pair: Pair {
+        if @longest < pair.size <= old @longest {
+          not sieve.is_open(pair, left_side, right_side, left, right, equal)
+        }
       }
     }
 
     size = level.stretches.size
-    stretches = if level.pair_count == pair_count {
+    var stretches = if level.pair_count == pair_count {
       take level.stretches
     } else {
-      level.stretches.sift(size, left, right)
+      level.stretches.sift(size, left_side, right_side)
+    }
+
+    // Confirming is much slower than sifting, so it waits until the fingerprints have been wrong.
+    is_confirmed = mismatches.any_found()
+    if is_confirmed and not level.is_confirmed {
+      // allow(slow-guard): Checking that the stretches fit is far quicker than confirming them.
+      stretches = stretches.confirm(left_side, right_side, edit mismatches, left, right, equal)
     }
 
     @longest = min(@longest, stretches.longest_possible())
     if @longest == size {
       @longest -= 1
-      return stretches.round(left, right)
+      return stretches.round(left_side, right_side)
     }
 
     if @longest > size {
-      longer = stretches.sift(size_between(size, @longest), left, right)
-      @levels.push(Level { stretches, pair_count })
+      longer = stretches.sift(size_between(size, @longest), left_side, right_side)
+      @levels.push(Level { stretches, pair_count, is_confirmed })
       @levels.push(Level { stretches: longer, pair_count })
     }
   }
@@ -127,15 +147,46 @@ pub spec fn Search.is_candidate(self, pair: Pair, paired: Board) -> Bool {
   sieve.is_candidate(pair, @left_side(paired), @right_side(paired))
 }
 
-// Each level holds all of the candidates that reach its size.
-pub spec fn Search.misses_nothing(self, paired: Board) -> Bool {
-  all_miss_nothing(@levels, @left_side(paired), @right_side(paired))
+pub spec fn Search.is_open<T: Exact>(
+  self,
+  pair: Pair,
+  paired: Board,
+  left: [T],
+  right: [T],
+  equal: fn(T, T) -> Bool,
+) -> Bool {
+  sieve.is_open(pair, @left_side(paired), @right_side(paired), left, right, equal)
+}
+
+pub spec fn Search.holds_every_candidate(self, paired: Board) -> Bool {
+  every level in @levels {
+    every pair: Pair {
+      if @is_candidate(pair, paired) { level.stretches.hold(pair) }
+    }
+  }
+}
+
+pub spec fn Search.misses_nothing<T: Exact>(
+  self,
+  paired: Board,
+  left: [T],
+  right: [T],
+  equal: fn(T, T) -> Bool,
+) -> Bool {
+  all_miss_nothing(@levels, @left_side(paired), @right_side(paired), left, right, equal)
 }
 
 // Pairing more tokens makes no new candidates.
-pub proof fn still_misses_nothing(sizes: Search, before: Board, after: Board) {
-  require sizes.misses_nothing(before), after.extends(before)
-  claim sizes.misses_nothing(after)
+pub proof fn still_misses_nothing<T: Exact>(
+  sizes: Search,
+  before: Board,
+  after: Board,
+  left: [T],
+  right: [T],
+  equal: fn(T, T) -> Bool,
+) {
+  require sizes.misses_nothing(before, left, right, equal), after.extends(before)
+  claim sizes.misses_nothing(after, left, right, equal)
 
   prove every pair: Pair {
     if sizes.is_candidate(pair, after) { sizes.is_candidate(pair, before) }
@@ -150,8 +201,23 @@ spec fn Search.right_side(self, paired: Board) -> Side {
   Side { prefixes: @right, is_paired: paired.right_paired }
 }
 
-spec fn all_miss_nothing(levels: [Level], left: Side, right: Side) -> Bool {
-  every level in levels { level.stretches.miss_nothing(left, right) }
+// Each level holds all of the open matches that reach its size.
+spec fn all_miss_nothing<T: Exact>(
+  levels: [Level],
+  left_side: Side,
+  right_side: Side,
+  left: [T],
+  right: [T],
+  equal: fn(T, T) -> Bool,
+) -> Bool {
+  every level in levels {
+    every pair: Pair {
+      if pair.size >= level.stretches.size
+          and sieve.is_open(pair, left_side, right_side, left, right, equal) {
+        level.stretches.hold(pair)
+      }
+    }
+  }
 }
 
 spec fn are_rising(levels: [Level]) -> Bool {

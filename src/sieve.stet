@@ -1,5 +1,6 @@
 // Narrows a sequence down to the stretches where a match of some size could still be.
 import ./board { Pair }
+import ./mismatches { Mismatches }
 import ./rolling { Prefixes, Width, fingerprint_of }
 import ./rounds { Round, Window, are_in_order, has_window, is_free }
 import ./spans { Span }
@@ -8,6 +9,8 @@ part proofs/sieve
 
 // One of the two sequences, as the search sees it.
 pub data Side { prefixes: read Prefixes, is_paired: [Bool] }
+
+pub fn Side.size(self) -> Size { min(@is_paired.size, @prefixes.size()) }
 
 // Every match of `size` tokens or more lies inside one of the left stretches and one of the right
 // ones. That stays true as tokens get paired. Neighboring stretches may overlap, by less than
@@ -26,12 +29,20 @@ pub fn Stretches.whole(size: Size, left_size: Size, right_size: Size) -> Stretch
   }
 }
 
+// Says whether the stretches lie inside sequences of these sizes.
+pub fn Stretches.fit(self, left_size: Int, right_size: Int) -> Bool {
+  @left.all(stretch => stretch.end <= left_size)
+    and @right.all(stretch => stretch.end <= right_size)
+}
+
 // Returns the stretches for the same size or a larger one. They keep only the unpaired windows
 // whose fingerprint seems to be on the other side too.
 pub fn Stretches.sift(self, size: Size, left: Side, right: Side) -> Stretches {
-  require size >= @size
-  claim result.size == size and result.fit(left.prefixes.hashes.size, right.prefixes.hashes.size)
-  claim if @miss_nothing(left, right) { result.miss_nothing(left, right) }
+  require size >= @size, @fit(left.size(), right.size())
+  claim result.size == size and result.fit(left.size(), right.size())
+  claim every pair: Pair {
+    if pair.size >= size and is_candidate(pair, left, right) and @hold(pair) { result.hold(pair) }
+  }
 
   width = Width.new(size)
   var on_left = Filter.new(window_count(@left, size)), visited: Visited = proof_only([])
@@ -48,7 +59,7 @@ pub fn Stretches.sift(self, size: Size, left: Side, right: Side) -> Stretches {
   var on_both = Filter.new(window_count(@right, size)), right_kept = List<Span>()
   right.each_window(@right, width, edit visited, window => {
     invariant are_built_up_to(right_kept, next_start(visited), size)
-    invariant all_end_by(right_kept, right.prefixes.hashes.size)
+    invariant all_end_by(right_kept, right.size())
     invariant every seen in visited {
       if on_left.may_have(seen.fingerprint) {
         on_both.may_have(seen.fingerprint) and encloses(right_kept, seen.start, size)
@@ -71,7 +82,7 @@ pub fn Stretches.sift(self, size: Size, left: Side, right: Side) -> Stretches {
   if not right_kept.is_empty() {
     left.each_window(@left, width, edit visited, window => {
       invariant are_built_up_to(left_kept, next_start(visited), size)
-      invariant all_end_by(left_kept, left.prefixes.hashes.size)
+      invariant all_end_by(left_kept, left.size())
       invariant every seen in visited {
         if on_both.may_have(seen.fingerprint) { encloses(left_kept, seen.start, size) }
       }
@@ -87,17 +98,61 @@ pub fn Stretches.sift(self, size: Size, left: Side, right: Side) -> Stretches {
   }
 
   kept = Stretches { size, left: left_kept, right: right_kept }
-  proof if @miss_nothing(left, right) {
-    prove every pair: Pair {
-      if pair.size == size and is_candidate(pair, left, right) { kept.hold(pair) }
-    } by {
-      prove left.fingerprint(pair.left, size) == right.fingerprint(pair.right, size)
-    }
-
-    longer_candidates_are_held(kept, left, right)
+  prove every pair: Pair {
+    if pair.size == size and is_candidate(pair, left, right) and @hold(pair) { kept.hold(pair) }
+  } by {
+    prove left.fingerprint(pair.left, size) == right.fingerprint(pair.right, size)
   }
 
+  proof longer_candidates_are_held(self, kept, left, right)
   kept
+}
+
+// Drops left windows that match in fingerprint only. Otherwise two passages that differ in a token
+// that the hash can't tell apart would seem to match at every size, and each would get a round.
+pub fn Stretches.confirm<T>(
+  self,
+  left_side: Side,
+  right_side: Side,
+  edit mismatches: Mismatches,
+  left: [T],
+  right: [T],
+  equal: pure fn(T, T) -> Bool,
+) -> Stretches {
+  require left_side.size() == left.size, right_side.size() == right.size
+  require @fit(left.size, right.size)
+  claim result.size == @size and result.fit(left.size, right.size)
+  claim every pair: Pair {
+    if pair.size >= @size
+        and is_open(pair, left_side, right_side, left, right, equal)
+        and @hold(pair) {
+      result.hold(pair)
+    }
+  }
+
+  windows = @round(left_side, right_side).plausible_left(edit mismatches, left, right, equal)
+  kept = Stretches { size: @size, left: stretches_of(windows, @size), right: copy @right }
+  proof longer_matches_are_held(self, kept, left_side, right_side, left, right, equal)
+  kept
+}
+
+fn stretches_of(windows: [Window], size: Size) -> List<Span> {
+  proved require size > 0, are_in_order(windows), rounds.all_fit(windows, size, Size.max_items())
+  claim are_staggered(result, size)
+  claim every window in windows { encloses(result, window.start, size) }
+  claim every limit: Size {
+    if rounds.all_fit(windows, size, limit) { all_end_by(result, limit) }
+  }
+
+  var stretches = List<Span>()
+  for at, window in windows {
+    invariant are_built_up_to(stretches, next_start(windows[..at]), size)
+    invariant every done in 0..at { encloses(stretches, windows[done].start, size) }
+
+    add_window(edit stretches, window.start, size)
+  }
+
+  stretches
 }
 
 // Returns a length that no match exceeds. It's less than `size` if either side has no stretches.
@@ -120,11 +175,12 @@ fn longest_of(stretches: [Span], at_least: Size) -> Size {
 
 // Returns the round that tries the stretches' unpaired windows.
 pub fn Stretches.round(self, left: Side, right: Side) -> Round {
+  require @fit(left.size(), right.size())
   claim result.size == @size and result.is_in_order()
-  claim result.fits(left.is_paired.size, right.is_paired.size)
-  claim if @miss_nothing(left, right) {
-    every pair: Pair {
-      if pair.size == @size and is_candidate(pair, left, right) { result.proposes(pair) }
+  claim result.fits(left.size(), right.size())
+  claim every pair: Pair {
+    if pair.size == @size and is_candidate(pair, left, right) and @hold(pair) {
+      result.proposes(pair)
     }
   }
 
@@ -132,14 +188,14 @@ pub fn Stretches.round(self, left: Side, right: Side) -> Round {
 }
 
 fn Side.windows_in(self, stretches: [Span], size: Size) -> List<Window> {
-  proved require size > 0, are_staggered(stretches, size)
+  proved require size > 0, are_staggered(stretches, size), all_end_by(stretches, @size())
   claim are_in_order(result) and @all_listed(result, stretches, size)
-  claim rounds.all_fit(result, size, @is_paired.size)
+  claim rounds.all_fit(result, size, @size())
 
   var windows = List<Window>(), visited: Visited = proof_only([])
   @each_window(stretches, Width.new(size), edit visited, window => {
     invariant windows == visited and windows.size <= next_start(visited)
-    invariant rounds.all_fit(windows, size, @is_paired.size)
+    invariant rounds.all_fit(windows, size, @size())
 
     windows.push(window)
   })
@@ -187,19 +243,10 @@ fn Side.each_window(
 }
 
 fn window_count(stretches: [Span], size: Size) -> Size {
-  proved require size > 0, are_staggered(stretches, size)
-  claim every limit: Size {
-    if all_end_by(stretches, limit) { result <= limit }
-  }
+  proved require size > 0, are_staggered(stretches, size), all_end_by(stretches, Size.max_items())
+  claim result <= Size.max_items()
 
-  prove every limit: Size {
-    if all_end_by(stretches, limit) {
-      stretches.sum(stretch => max(stretch.end - stretch.start - size + 1, 0)) <= limit
-    }
-  } by {
-    windows_are_few(stretches, size, limit)
-  }
-
+  proof windows_are_few(stretches, size, Size.max_items())
   stretches.sum(stretch => max(stretch.end - stretch.start - size + 1, 0))
 }
 
@@ -265,10 +312,16 @@ pub spec fn is_candidate(pair: Pair, left: Side, right: Side) -> Bool {
       == right.prefixes.hashes[pair.right..pair.right + pair.size]
 }
 
-pub spec fn Stretches.miss_nothing(self, left: Side, right: Side) -> Bool {
-  every pair: Pair {
-    if pair.size >= @size and is_candidate(pair, left, right) { @hold(pair) }
-  }
+// An open match is a candidate whose tokens really are equal.
+pub spec fn is_open<T: Exact>(
+  pair: Pair,
+  left_side: Side,
+  right_side: Side,
+  left: [T],
+  right: [T],
+  equal: fn(T, T) -> Bool,
+) -> Bool {
+  is_candidate(pair, left_side, right_side) and pair.is_match(left, right, equal)
 }
 
 pub spec fn Stretches.hold(self, pair: Pair) -> Bool {
@@ -301,10 +354,6 @@ spec fn Side.fingerprint(self, start: Int, size: Int) -> u64 {
 pub spec fn Side.is_unpaired(self, start: Int, size: Int) -> Bool {
   0 <= start < start + size <= min(@is_paired.size, @prefixes.hashes.size)
     and every at in start..start + size { not @is_paired[at] }
-}
-
-pub spec fn Stretches.fit(self, left_size: Int, right_size: Int) -> Bool {
-  all_end_by(@left, left_size) and all_end_by(@right, right_size)
 }
 
 spec fn all_end_by(stretches: [Span], limit: Int) -> Bool {

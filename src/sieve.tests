@@ -38,6 +38,19 @@ test "if nothing is shared, a shorter match is still possible" {
   expect sifted("abcd", "dcba", 3).longest_possible() == 2
 }
 
+test "confirming drops a collision, unless it overlaps a match" {
+  left = "abcXdefgXhi".bytes
+  right = "abcYdefgYhi".bytes
+  prefixes = Prefixes.of(left, letter => u64(letter))  // It stands for both, as if X and Y collide.
+  marks = List.filled(left.size, false)
+  side = Side { prefixes, is_paired: marks }
+  var mismatches = Mismatches.new()
+  stretches = Stretches.whole(4, left.size, right.size)
+    .confirm(side, side, edit mismatches, left, right, (a, b) => a == b)
+  expect stretches.left == [Span { start: 4, end: 11 }]
+  expect mismatches.any_found()
+}
+
 test "a filter never forgets a fingerprint" (fingerprints: List<u64>, capacity: u8) {
   var filter = Filter.new(capacity)
   for fingerprint in fingerprints { filter.add(fingerprint) }

@@ -2,47 +2,82 @@
 part of sieve
 
 // Each window of a longer candidate is a candidate itself.
-proof fn longer_candidates_are_held(kept: Stretches, left: Side, right: Side) {
+proof fn longer_candidates_are_held(before: Stretches, kept: Stretches, left: Side, right: Side) {
+  spec size = kept.size
+
   require every pair: Pair {
-    if pair.size == kept.size and is_candidate(pair, left, right) { kept.hold(pair) }
-  }
-
-  claim kept.miss_nothing(left, right)
-
-  prove every pair: Pair {
-    if pair.size >= kept.size and is_candidate(pair, left, right) { kept.hold(pair) }
-  } by {
-    candidate_is_held(pair, kept, left, right)
-  }
-}
-
-proof fn candidate_is_held(long: Pair, kept: Stretches, left: Side, right: Side) {
-  require long.size >= kept.size, is_candidate(long, left, right)
-  require every pair: Pair {
-    if pair.size == kept.size and is_candidate(pair, left, right) { kept.hold(pair) }
-  }
-
-  decreases long.size
-  claim kept.hold(long)
-
-  if long.size > kept.size {
-    head = Pair { ..long, size: long.size - 1 }
-    tail = Pair { left: long.left + 1, right: long.right + 1, size: long.size - 1 }
-    candidate_is_held(head, kept, left, right)
-    candidate_is_held(tail, kept, left, right)
-
-    // The head and the tail start a token apart, which is too close to be in different stretches.
-    prove kept.hold(long) by {
-      neighbors_share_a_stretch(kept.left, kept.size, long.left, long.size - 1)
-      neighbors_share_a_stretch(kept.right, kept.size, long.right, long.size - 1)
+    if pair.size == size and is_candidate(pair, left, right) and before.hold(pair) {
+      kept.hold(pair)
     }
   }
+
+  claim every pair: Pair {
+    if pair.size >= size and is_candidate(pair, left, right) and before.hold(pair) {
+      kept.hold(pair)
+    }
+  } by {
+    prove every offset in 0..pair.size - size + 1 {
+      encloses(kept.left, pair.left + offset, size)
+        and encloses(kept.right, pair.right + offset, size)
+    } by {
+      window = Pair { left: pair.left + offset, right: pair.right + offset, size }
+      prove is_candidate(window, left, right) and before.hold(window)
+    }
+
+    windows_share_a_stretch(kept.left, size, pair.left, pair.size)
+    windows_share_a_stretch(kept.right, size, pair.right, pair.size)
+  }
 }
 
-proof fn neighbors_share_a_stretch(stretches: [Span], sifted_size: Int, start: Int, size: Int) {
-  require are_staggered(stretches, sifted_size), size >= sifted_size
-  require encloses(stretches, start, size), encloses(stretches, start + 1, size)
-  claim encloses(stretches, start, size + 1)
+// Each window of a longer match is a match itself.
+proof fn longer_matches_are_held<T: Exact>(
+  before: Stretches,
+  kept: Stretches,
+  left_side: Side,
+  right_side: Side,
+  left: [T],
+  right: [T],
+  equal: fn(T, T) -> Bool,
+) {
+  spec size = kept.size
+
+  require kept.right == before.right
+  require every pair: Pair {
+    if pair.size == size
+        and is_open(pair, left_side, right_side, left, right, equal)
+        and before.hold(pair) {
+      encloses(kept.left, pair.left, size)
+    }
+  }
+
+  claim every pair: Pair {
+    if pair.size >= size
+        and is_open(pair, left_side, right_side, left, right, equal)
+        and before.hold(pair) {
+      kept.hold(pair)
+    }
+  } by {
+    prove every offset in 0..pair.size - size + 1 {
+      encloses(kept.left, pair.left + offset, size)
+    } by {
+      window = Pair { left: pair.left + offset, right: pair.right + offset, size }
+      prove is_open(window, left_side, right_side, left, right, equal) and before.hold(window)
+    }
+
+    windows_share_a_stretch(kept.left, size, pair.left, pair.size)
+  }
+}
+
+// Windows that start a token apart are too close to be in different stretches.
+proof fn windows_share_a_stretch(stretches: [Span], size: Int, start: Int, length: Int) {
+  require are_staggered(stretches, size), length >= size
+  require every offset in 0..length - size + 1 { encloses(stretches, start + offset, size) }
+  decreases length - size
+  claim encloses(stretches, start, length)
+
+  prove encloses(stretches, start + (length - size), size)
+
+  if length > size { windows_share_a_stretch(stretches, size, start, length - 1) }
 }
 
 // No two stretches have a window at the same position.
