@@ -104,6 +104,16 @@ test "one NaN among many readings doesn't hold up the rest" {
     == [Pair { left: 8001, right: 8001, size: 11_999 }, Pair { left: 0, right: 0, size: 8000 }]
 }
 
+test "one collision early in a repeated phrase doesn't hold up the rest" {
+  copies = 60_000
+  left = "ab-".repeat(copies)
+  right = "Ab+" + "ab+".repeat(copies)
+  found =
+    tiling.tile(left.bytes, right.bytes, 2, (a, b) => a == b, letter => u64(letter.lower_ascii()))
+  expect found.pairs
+    == List.filled_by(copies, at => Pair { left: 3 * at, right: 3 * at + 3, size: 2 })
+}
+
 unique type Event { name: Text }
 
 test "tokens needn't be copyable or have an == of their own" {
