@@ -8,7 +8,7 @@ data Case { shape: Shape, changes: Int, min_length: Int }
 data WrongAnswer { case: Case }
 data TooSlow { case: Case }
 
-type Shape = in_place | long_passages_moved | short_passages_moved
+type Shape = in_place | long_passages_moved | short_passages_moved | repeated_phrases
 
 const size = 100_000
 const vocabulary = 1 << 16
@@ -28,7 +28,7 @@ fn main() {
 }
 
 fn check(case: Case, edit rng: random.Rng) {
-  var (left, right) = case.shape.draw(edit rng)
+  var (left, right) = case.shape.draw(case.min_length, edit rng)
   for _ in 0..case.changes {
     edit side = if rng.chance(0.5) { left } else { right }
 
@@ -48,16 +48,42 @@ fn check(case: Case, edit rng: random.Rng) {
 }
 
 fn tile_with_collisions(left: [Int], right: [Int], min_length: Int) -> Tiling {
-  tiling.tile(left, right, min_length, (a, b) => a == b, token => u64.wrap(token % vocabulary))
+  tiling.tile(
+    left,
+    right,
+    min_length,
+    (a, b) => a == b,
+    token => u64.wrap(token.floor_mod(vocabulary)),
+  )
 }
 
-fn Shape.draw(self, edit rng: random.Rng) -> (List<Int>, List<Int>) {
-  draft = List.filled_by(size, _ => rng.below(2 << rng.below(16)))
+fn Shape.draw(self, min_length: Int, edit rng: random.Rng) -> (List<Int>, List<Int>) {
+  draft = prose(size, edit rng)
   match self {
     :in_place => (draft, draft)
     :long_passages_moved => (draft, shuffled(draft, 20_000, edit rng))
     :short_passages_moved => (draft, shuffled(draft, 1000, edit rng))
+    :repeated_phrases => {
+      phrases = List.filled_by(rng.between(1, 3), _ => prose(min_length + rng.below(3), edit rng))
+      (repeated(phrases, -1, edit rng), repeated(phrases, -2, edit rng))
+    }
   }
+}
+
+// Words of a large vocabulary, of which a few are very common.
+fn prose(count: Int, edit rng: random.Rng) -> List<Int> {
+  List.filled_by(count, _ => rng.below(2 << rng.below(16)))
+}
+
+// The separator keeps each match down to one phrase, so that many matches tie.
+fn repeated(phrases: [List<Int>], separator: Int, edit rng: random.Rng) -> List<Int> {
+  var tokens = List<Int>()
+  while tokens.size < 4 * size {
+    tokens.extend(phrases[rng.below(phrases.size)])
+    tokens.push(separator)
+  }
+
+  tokens
 }
 
 fn shuffled(tokens: [Int], longest_piece: Int, edit rng: random.Rng) -> List<Int> {
