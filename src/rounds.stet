@@ -62,8 +62,16 @@ pub fn Round.play<T>(
 
     if not is_free(paired.left_paired, window.start, @size) { continue }
     edit starts = right_starts.get(window.fingerprint) else continue
-    drop_paired(edit starts, @size, paired)
-    add_first_match(edit paired, edit mismatches, window.start, starts, @size, left, right, equal)
+    add_first_match(
+      edit paired,
+      edit mismatches,
+      window.start,
+      edit starts,
+      @size,
+      left,
+      right,
+      equal,
+    )
   }
 }
 
@@ -144,7 +152,7 @@ inline fn has_match<T>(
   false
 }
 
-// The starts are stored last to first, so that the ones that get used can be popped.
+// The starts are stored last to first, so that the ones that get used are cheap to remove.
 fn starts_by_fingerprint(windows: [Window]) -> Map<u64, List<Size>> {
   claim every window in windows { has_start(result, window.fingerprint, window.start) }
   claim has_only(result, windows)
@@ -172,44 +180,31 @@ fn starts_by_fingerprint(windows: [Window]) -> Map<u64, List<Size>> {
   table
 }
 
-// Pops the starts of right windows, until it comes to one that's still unpaired.
-inline fn drop_paired(edit starts: List<Size>, size: Size, paired: Board) {
-  proved require size > 0
-  claim starts.is_prefix_of(old starts)
-  claim every pair: Pair {
-    if pair.size == size
-        and (old starts).has(pair.right)
-        and every other in paired.pairs { pair.is_apart_from(other) } {
-      starts.has(pair.right)
-    }
-  }
-
-  while starts.last() is some(start) and not is_free(paired.right_paired, start, size) {
-    _ = starts.pop()
-  }
-}
-
 // Pairs a left window with the first of the right ones that the board accepts. That's the first to
-// be tried, unless fingerprints have collided.
+// be tried, unless fingerprints have collided. It removes the paired ones that it comes to, so that
+// the next left window needn't pass them again.
 inline fn add_first_match<T>(
   edit paired: Board,
   edit mismatches: Mismatches,
   left_start: Size,
-  right_starts: [Size],
+  edit right_starts: List<Size>,
   size: Size,
   left: [T],
   right: [T],
   equal: pure fn(T, T) -> Bool,
 ) {
-  spec is_due = are_falling(right_starts)
+  spec starts = old right_starts
+  spec is_due = are_falling(starts)
     and are_best_first(old paired.pairs, left, right, equal)
     and every pair: Pair {
       if pair.size >= size and is_available(pair, old paired.pairs, left, right, equal) {
         pair.size == size
-          and (pair.left > left_start or (pair.left == left_start and right_starts.has(pair.right)))
+          and (pair.left > left_start or (pair.left == left_start and starts.has(pair.right)))
       }
     }
 
+  proved require size > 0
+  claim only_lost_paired(right_starts, starts, size, old paired.pairs)
   claim paired.extends(old paired)
   claim every pair in paired.pairs {
     (old paired.pairs).has(pair) or (pair.size == size and pair.is_match(left, right, equal))
@@ -224,12 +219,20 @@ inline fn add_first_match<T>(
     }
   }
 
-  for at, start in reverse right_starts {
+  for at in reverse 0..right_starts.size {
     invariant paired.pairs == old paired.pairs and paired.extends(old paired)
+    invariant at <= right_starts.size and right_starts[..at] == starts[..at]
+    invariant only_lost_paired(right_starts, starts, size, old paired.pairs)
     invariant every tried: Pair {
-      if tried.left == left_start and tried.size == size and right_starts[at..].has(tried.right) {
+      if tried.left == left_start and tried.size == size and starts[at..].has(tried.right) {
         not is_available(tried, old paired.pairs, left, right, equal)
       }
+    }
+
+    start = right_starts[at]
+    if not is_free(paired.right_paired, start, size) {
+      right_starts.remove(at)
+      continue
     }
 
     proposed = Pair { left: left_start, right: start, size }
@@ -280,6 +283,19 @@ spec fn has_only(table: Map<u64, List<Size>>, windows: [Window]) -> Bool {
       any window in windows { window.start == start }
     }
   }
+}
+
+// The starts are those from before, in order, except for some whose windows have a paired token.
+spec fn only_lost_paired(starts: [Size], before: [Size], size: Int, taken: [Pair]) -> Bool {
+  (every start in starts { before.has(start) })
+    and (not are_falling(before) or are_falling(starts))
+    and every pair: Pair {
+      if pair.size == size
+          and before.has(pair.right)
+          and every other in taken { pair.is_apart_from(other) } {
+        starts.has(pair.right)
+      }
+    }
 }
 
 spec fn are_falling(starts: [Size]) -> Bool {
