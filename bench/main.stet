@@ -4,6 +4,9 @@ import tiling
 
 const min_length = 5
 
+// The hash ignores this bit of a token, as one might ignore case.
+const capital = 1 << 16
+
 fn main() -> u8 {
   [argument] = Env.args() else return usage()
   size = argument.to_int() else return usage()
@@ -18,6 +21,12 @@ fn main() -> u8 {
   time("two kinds of token", noise(size, edit rng), noise(size, edit rng))
   time("traces of loops", loops(size, edit rng), loops(size, edit rng))
   time("runs of every length", List.filled(size, 0), growing_runs(size))
+  time("scattered collisions", draft, draft.map(word => if rng.chance(0.001) {
+    word + capital
+  } else {
+    word
+  }))
+
   0
 }
 
@@ -28,7 +37,7 @@ fn usage() -> u8 {
 
 fn time(name: Str, left: [Int], right: [Int]) {
   start = Clock.monotonic()
-  found = tiling.tile(left, right, min_length, (a, b) => a == b, token => u64(token))
+  found = tiling.tile(left, right, min_length, (a, b) => a == b, token => u64(token % capital))
   elapsed = (Clock.monotonic() - start).ms()
   Console.print(
     "{name}: {found.pairs.size} pairs, similarity {found.similarity().to_fixed(3)}, {elapsed} ms"
@@ -66,8 +75,8 @@ fn loops(size: Int, edit rng: random.Rng) -> List<Int> {
   events
 }
 
-// Against all zeros, this is the slowest input we know of: it needs the most rounds that there can
-// be, and each of them looks at every zero that's left.
+// Against all zeros, this is the slowest input we know of for a good hash: it needs the most rounds
+// that there can be, and each of them looks at every zero that's left.
 fn growing_runs(size: Int) -> List<Int> {
   var tokens = List<Int>(), run = 1
   while tokens.size < size {

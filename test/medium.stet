@@ -11,7 +11,7 @@ const minimums = [1, 5, 8, 20, 65, 150]
 fn main() {
   for seed in 0..kinds_of_token.size * minimums.size {
     check(seed, 3000, [u64.max_value(), 3, 1])
-    check(seed, 600, [0])  // A constant hash takes cubic time.
+    check(seed, 600, [0])  // A constant hash is far slower.
   }
 }
 
