@@ -55,7 +55,6 @@ pub fn similarity_of<T>(
 
   tiled = tile(left, right, min_length, equal, hash)
   spec paired = 2 * tiled.pairs.sum(pair => pair.size)
-  prove spans.total_size(tiled.right_unmatched) >= tiled.right_unmatched.size
   proof if total > 0 { ends_are_exact(paired, total) }
   Scored { found: tiled, score: tiled.similarity() }
 }

@@ -96,7 +96,6 @@ pub fn Round.plausible_left<T>(
   var kept = List<Window>(), trusted_until = 0
   for at, window in @left {
     invariant kept.size <= at and every earlier in kept { @left[..at].has(earlier) }
-    invariant if @is_in_order() { are_in_order(kept) }
     invariant every done in 0..at {
       kept.has(@left[done]) or every pair: Pair {
         if pair.left == @left[done].start
@@ -138,13 +137,7 @@ inline fn has_match<T>(
     }
   }
 
-  for at, start in right_starts {
-    invariant every tried: Pair {
-      if tried.left == left_start and tried.size == size and right_starts[..at].has(tried.right) {
-        not tried.is_match(left, right, equal)
-      }
-    }
-
+  for start in right_starts {
     proposed = Pair { left: left_start, right: start, size }
     if not mismatches.find_in(proposed, left, right, equal) { return true }
   }

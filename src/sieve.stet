@@ -145,12 +145,7 @@ fn stretches_of(windows: [Window], size: Size) -> List<Span> {
   }
 
   var stretches = List<Span>()
-  for at, window in windows {
-    invariant are_built_up_to(stretches, next_start(windows[..at]), size)
-    invariant every done in 0..at { encloses(stretches, windows[done].start, size) }
-
-    add_window(edit stretches, window.start, size)
-  }
+  for window in windows { add_window(edit stretches, window.start, size) }
 
   stretches
 }

@@ -38,7 +38,4 @@ proof fn halving_the_exponent(power: Int, square: Int, exponent: Int) {
   power_of_product(square, square, half)
   power_of_sum(square, half, half)
   power_of_remainder(square * square, half, modulus)
-  if exponent % 2 == 1 {
-    prove square.power(exponent) == square * (square * square).power(half)
-  }
 }

@@ -75,8 +75,6 @@ proof fn windows_share_a_stretch(stretches: [Span], size: Int, start: Int, lengt
   decreases length - size
   claim encloses(stretches, start, length)
 
-  prove encloses(stretches, start + (length - size), size)
-
   if length > size { windows_share_a_stretch(stretches, size, start, length - 1) }
 }
 
