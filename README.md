@@ -43,7 +43,8 @@ to the run that starts first in `left`, and then to the one that starts first in
 | `similarity()` | The share of both sides' tokens that are paired, from 0 to 1. Two empty sequences score 1. |
 
 - **Equal tokens must have the same hash,** or their matches can be missed. If `equal` ignores case,
-  `hash` has to as well. Tokens that differ may share a hash, which costs time but changes no answer.
+  `hash` has to as well. For floats, 0.0 equals -0.0 but has other bits, so hash `(x + 0.0).bits()`.
+  Tokens that differ may share a hash, which costs time but changes no answer.
 - `min_length` is at least 1, and passing less panics. Check a number from outside with
   `tiling.MinLength.of(n)`, which returns none if it's too small.
 - Greedy choice can miss the greatest coverage: one long match wins over two shorter ones that it
@@ -51,8 +52,8 @@ to the run that starts first in `left`, and then to the one that starts first in
 
 ## Speed
 Rolling hashes and a binary search on the length make typical inputs take close to linear time.
-These times are from bench/main.stet, with a million tokens on each side and a minimum of 5. The
-whole run peaks at about 60 MB.
+These times are from bench/main.stet, with a million tokens on each side and a minimum of 5. They
+take up to about 60 MB, or 160 MB with the collisions.
 
 | Input | Time |
 |-|-:|
@@ -60,10 +61,13 @@ whole run peaks at about 60 MB.
 | Shuffled paragraphs | 0.12 s |
 | Traces of loops | 0.2 s |
 | Random tokens of two kinds | 0.3 s |
-| One repeated token, against runs of it of every length (the slowest that we know of) | 10 s |
+| One text twice, with one token in 1,000 changed in a way that the hash doesn't see | 1.5 s |
+| One repeated token, against runs of it of every length | 10 to 15 s |
 
-A poor hash, such as a constant, can take cubic time. The rolling hash isn't keyed, so input that's
-built to collide can be slow too.
+The last is the slowest that we know of for a hash that never collides. Collisions can be far slower
+if they're everywhere, or inside a long run of one token. A constant hash takes 5 s for 20,000
+tokens, and 100,000 copies of one token, with a collision in the middle, take 100 s. The rolling
+hash isn't keyed, so input that's built to collide can be slow too.
 
 ## What's proved
 The claims are on `tile` in tiling.stet, and in proved.stet.
@@ -94,7 +98,8 @@ If equal tokens have the same hash, then also:
   run out, and that Stet's standard library meets its own claims.
 - Nothing checks that your `hash` agrees with your `equal`.
 - They say nothing about the score of a `Tiling` that you build yourself.
-- They set no limit on time or memory. Those are only measured, by bench/main.stet.
+- They set no limit on time or memory. Those are only measured, by bench/main.stet, and time is
+  tested by test/collisions.stet.
 
 The build still checks some indexes and sums at run time.
 
@@ -105,4 +110,6 @@ The build still checks some indexes and sums at run time.
   test/medium.stet tries 3,000 tokens a side (600 with a constant hash), and minimums of up to 150.
 - Inputs of up to a million tokens get their known answers, with perfect hashes and with ones that
   collide (test/large.stet).
+- Up to 1,000 collisions, scattered through drafts of 100,000 tokens or through repeated phrases,
+  change no answer and take under 5 s (test/collisions.stet).
 - Bytes, words, floats and tokens that can't be copied are tried in tests/examples.tests.

@@ -97,6 +97,11 @@ test "a token that doesn't equal itself is never paired" {
   expect found.pairs == [Pair { left: 0, right: 0, size: 2 }, Pair { left: 3, right: 3, size: 1 }]
 }
 
+test "the README's hash for floats pairs the two zeros" {
+  found = tiling.tile([0.0, 1.0], [-0.0, 1.0], 1, (a, b) => a == b, x => (x + 0.0).bits())
+  expect found.pairs == [Pair { left: 0, right: 0, size: 2 }]
+}
+
 test "one NaN among many readings doesn't hold up the rest" {
   readings = List.filled_by(20_000, at => if at == 8000 { 0.0 / 0.0 } else { F64(at) })
   found = tiling.tile(readings, readings, 5, (a, b) => a == b, reading => reading.bits())
