@@ -1,15 +1,10 @@
 # Notes
 
 ## Open questions
-- Should `tile` try to notice a `hash` that disagrees with `equal`? Today it misses those matches
-  without a word, as with 0.0 and -0.0 hashed by their bits. A full check would compare every two
-  tokens, and a sample would only catch some.
-- Is a collision inside a long run of one token worth more work? 100,000 copies with one collision
-  take 100 s. I took the spec's "highly repetitive ones can take cubic time" to allow that. It could
-  be fast if `equal` had to be a true equivalence, which would rule out wildcards and tolerances.
-- Should callers be able to build a `Tiling`? Today they can, and one with a span that ends before
-  it starts can score outside 0 to 1. Read-only fields would stop that, and break any caller that
-  builds one.
+- Is writing a whole `Tiling` as JSON or bytes a way to "read a result as today"? A format also
+  reads back, which would build one, so a caller's record that holds a `Tiling` can no longer have a
+  format, and has to hold the three fields instead. Writing could stay if every read failed at run
+  time, but then a caller could save what it can't load. I chose the error at compile time.
 
 ## Rules that must always hold
 1. The two blocks of a pair are equal token for token, and at least as long as my minimum.
@@ -19,9 +14,24 @@
 5. I get the pairs that brute force would, by taking the longest match again and again. A tie goes
    to the match that starts first on the left, and then to the one that starts first on the right.
 6. A hash that collides costs me time, and never changes the answer.
+7. Only `tile` makes a result. I can read it, but can't build or alter one.
+8. An account's left spans, read in order, give every left token once and in order, and likewise on
+   the right. A move's own steps do the same for its two spans.
+9. As few paired tokens as possible are called moved: the kept pairs are in the same order on both
+   sides, and no such set has more tokens.
+10. Every pair is kept exactly once, in the main list or in one move, and nothing else is kept.
 
 ## Other rules
 - `hash` is called once for each token, and `equal` always gets the left token first.
 - `equal` needn't be reflexive or transitive. A token that equals nothing, such as a NaN, is never
   paired.
 - A few collisions or NaNs in ordinary input don't make the time quadratic or worse.
+- A `hash` that disagrees with `equal` isn't noticed, and a collision inside a long run of one token
+  may be slow. The owner has accepted both.
+- If sets of pairs tie for what stayed, the first pair on the left that only one of them has decides
+  for that set.
+- Two moved pairs are in one move when the second is the next pair after the first on both sides,
+  with at most the gap between them on each. A negative gap panics, as a minimum below 1 does.
+- Between kept steps, the left's steps come first and then the right's, each in order. No step is
+  empty, and deleted and inserted spans are as long as they can be.
+- An account of half a million shuffled pairs takes about as long as finding them, or less.
