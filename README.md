@@ -42,6 +42,9 @@ to the run that starts first in `left`, and then to the one that starts first in
 | `left_unmatched`, `right_unmatched` | A `Span { start, end }` for each stretch of unpaired tokens, in order. `end` is exclusive. |
 | `similarity()` | The share of both sides' tokens that are paired, from 0 to 1. Two empty sequences score 1. |
 
+You can read and compare a result, but not build or alter one. To write one as JSON or bytes, put
+its three fields in a record of your own.
+
 - **Equal tokens must have the same hash,** or their matches can be missed. If `equal` ignores case,
   `hash` has to as well. For floats, 0.0 equals -0.0 but has other bits, so hash `(x + 0.0).bits()`.
   Tokens that differ may share a hash, which costs time but changes no answer.
@@ -97,7 +100,6 @@ If equal tokens have the same hash, then also:
 - They assume that `equal` and `hash` return, that `min_length` is at least 1, that memory doesn't
   run out, and that Stet's standard library meets its own claims.
 - Nothing checks that your `hash` agrees with your `equal`.
-- They say nothing about the score of a `Tiling` that you build yourself.
 - They set no limit on time or memory. Those are only measured, by bench/main.stet, and time is
   tested by test/collisions.stet.
 
@@ -113,3 +115,4 @@ The build still checks some indexes and sums at run time.
 - Up to 1,000 collisions, scattered through drafts of 100,000 tokens or through repeated phrases,
   change no answer and take under 5 s (test/collisions.stet).
 - Bytes, words, floats and tokens that can't be copied are tried in tests/examples.tests.
+- Another project can read and compare a result, and can't build or alter one (test/read_only.sh).

@@ -31,7 +31,7 @@ pub fn hash_changes_no_answer<T>(
 
 pub data Scored { found: Tiling, score: F64 }
 
-// Anyone can build a Tiling, so the rules for its score are about the ones that tile returns.
+// The rules for the score speak of tile's inputs, which a Tiling doesn't keep.
 pub fn similarity_of<T>(
   left: [T],
   right: [T],

@@ -17,8 +17,12 @@ pub type Span = spans.Span
 pub type MinLength = Int where it >= 1
 
 // The pairs are in the order that they were taken, so the longest is first. The unmatched spans are
-// in order of position, and each is as long as it can be.
-pub data Tiling { pairs: List<Pair>, left_unmatched: List<Span>, right_unmatched: List<Span> }
+// in order of position, and each is as long as it can be. Only `tile` can make one.
+pub type Tiling {
+  pub readonly pairs: List<Pair>,
+  pub readonly left_unmatched: List<Span>,
+  pub readonly right_unmatched: List<Span>,
+}
 
 // Takes the longest run of unpaired tokens that the two sequences share, again and again, until
 // none reaches min_length. A tie goes to the run that starts first in left, and then to the one
