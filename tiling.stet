@@ -2,19 +2,27 @@
 
 pub module
 
+import ./src/account
 import ./src/board { Board }
 import ./src/greedy
 import ./src/mismatches { Mismatches }
 import ./src/search { Search }
 import ./src/spans
+import ./src/steps
 
 part src/proofs/tiling
 
 pub type Pair = board.Pair
 pub type Span = spans.Span
+pub type Account = account.Account
+pub type Move = account.Move
+pub type Step = steps.Step
 
 // The fewest tokens that count as a shared passage.
 pub type MinLength = Int where it >= 1
+
+// The most unmatched tokens that an edit inside a move may span, on each side.
+pub type Gap = Int where it >= 0
 
 // The pairs are in the order that they were taken, so the longest is first. The unmatched spans are
 // in order of position, and each is as long as it can be. Only `tile` can make one.
@@ -113,6 +121,19 @@ pub inline fn Tiling.similarity(self) -> F64 {
   paired = 2 * @pairs.sum(pair => pair.size)
   total = paired + token_count(@left_unmatched) + token_count(@right_unmatched)
   if total == 0 { 1.0 } else { F64(paired) / F64(total) }
+}
+
+// Says what stayed, what moved and what was edited.
+//
+// Of all sets of pairs that come in the same order on both sides, the one with the most tokens
+// stayed. If sets tie, the first pair on the left that only one of them has decides for that set.
+// Two of the other pairs are in one move when the second is the next pair after the first on both
+// sides, with at most `gap` tokens between them on each.
+pub fn Tiling.account(self, gap: Gap) -> Account {
+  paired = @pairs.sum(pair => pair.size)
+  left_size = paired + token_count(@left_unmatched)
+  right_size = paired + token_count(@right_unmatched)
+  account.of_pairs(@pairs, left_size, right_size, gap)
 }
 
 inline fn token_count(unmatched: [Span]) -> Int { unmatched.sum(span => span.end - span.start) }

@@ -1,0 +1,110 @@
+// Accounts that were worked out by hand.
+import fnv
+import tiling { Account, Gap, Span, Step, Tiling }
+
+fn tile_words(left: Str, right: Str) -> Tiling {
+  tiling.tile(
+    left.words().list(),
+    right.words().list(),
+    2,
+    (a, b) => a == b,
+    word => fnv.hash_64(word),
+  )
+}
+
+fn account_of(left: Str, right: Str, gap: Gap) -> Account { tile_words(left, right).account(gap) }
+
+fn range(span: Span) -> Text { "{span.start}..{span.end}" }
+
+fn describe(steps: [Step]) -> List<Text> {
+  steps.map(step => match step {
+    :kept(left, right) => "kept {range(left)}/{range(right)}"
+    :deleted(left) => "deleted {range(left)}"
+    :inserted(right) => "inserted {range(right)}"
+    :moved_out(left, number) => "out {range(left)} #{number}"
+    :moved_in(right, number) => "in {range(right)} #{number}"
+  })
+}
+
+fn steps_of(account: Account) -> Text { describe(account.steps).join(", ") }
+
+fn moves_of(account: Account) -> List<Text> {
+  account.moves.map(
+    move => "{range(move.left)}/{range(move.right)}: {describe(move.steps).join(", ")}"
+  )
+}
+
+test "shifted isn't moved" {
+  account = account_of("a b c d e f", "x a b c y d e f", 5)
+  expect moves_of(account) == []
+  expect steps_of(account) == "inserted 0..1, kept 0..3/1..4, inserted 4..5, kept 3..6/5..8"
+}
+
+test "in a tie, the first pair on the left stays" {
+  account = account_of("one two three four five six", "four five six and one two three", 0)
+  expect moves_of(account) == ["3..6/0..3: kept 3..6/0..3"]
+  expect steps_of(account) == "in 0..3 #0, inserted 3..4, kept 0..3/4..7, out 3..6 #0"
+}
+
+test "the longest pair can be the one that moved" {
+  account = account_of("a b c d e f g", "e f g x a b y c d", 0)
+  expect moves_of(account) == ["4..7/0..3: kept 4..7/0..3"]
+  expect steps_of(account)
+    == "in 0..3 #0, inserted 3..4, kept 0..2/4..6, inserted 6..7, kept 2..4/7..9, out 4..7 #0"
+}
+
+test "a move with an edit inside" {
+  account = account_of("a b x c d p q r s t", "p q r s t a b y z c d", each(2, Int.max_value()))
+  expect moves_of(account)
+    == ["0..5/5..11: kept 0..2/5..7, deleted 2..3, inserted 7..9, kept 3..5/9..11"]
+  expect steps_of(account) == "out 0..5 #0, kept 5..10/0..5, in 5..11 #0"
+}
+
+test "an edit that's too wide on the right splits the move" {
+  account = account_of("a b x c d p q r s t", "p q r s t a b y z c d", 1)
+  expect moves_of(account) == ["0..2/5..7: kept 0..2/5..7", "3..5/9..11: kept 3..5/9..11"]
+  expect steps_of(account)
+    == "out 0..2 #0, deleted 2..3, out 3..5 #1, kept 5..10/0..5, "
+      + "in 5..7 #0, inserted 7..9, in 9..11 #1"
+}
+
+test "an edit that's too wide on the left splits the move" {
+  account = account_of("a b y z c d p q r s t", "p q r s t a b x c d", 1)
+  expect moves_of(account) == ["0..2/5..7: kept 0..2/5..7", "4..6/8..10: kept 4..6/8..10"]
+}
+
+test "neighbors that swapped don't join" {
+  account = account_of("a b c d e f g h i", "e f g h i c d a b", 9)
+  expect moves_of(account) == ["0..2/7..9: kept 0..2/7..9", "2..4/5..7: kept 2..4/5..7"]
+  expect steps_of(account) == "out 0..2 #0, out 2..4 #1, kept 4..9/0..5, in 5..7 #1, in 7..9 #0"
+}
+
+test "nothing joins across another pair" {
+  account = account_of("a b c d p q r s t", "p q r a b s t c d", 9)
+  expect moves_of(account) == ["0..2/3..5: kept 0..2/3..5", "2..4/7..9: kept 2..4/7..9"]
+  expect steps_of(account)
+    == "out 0..2 #0, out 2..4 #1, kept 4..7/0..3, in 3..5 #0, kept 7..9/5..7, in 7..9 #1"
+}
+
+test "with no pairs, everything is deleted or inserted" {
+  account = account_of("a b", "c", 0)
+  expect moves_of(account) == [] and steps_of(account) == "deleted 0..2, inserted 0..1"
+  expect account_of("", "", 0) == Account { moves: [], steps: [] }
+}
+
+test "a result can be asked again with another gap" {
+  found = tile_words("a b x c d p q r s t", "p q r s t a b y z c d")
+  first = found.account(2)
+  expect first.moves.size == 1 and found.account(1).moves.size == 2
+  expect found.account(2) == first
+  expect found == tile_words("a b x c d p q r s t", "p q r s t a b y z c d")
+}
+
+test "where a phrase repeats, the copy that was paired may be called moved" {
+  account = account_of("p q r x a b", "a b p q r y a b", 0)
+  expect moves_of(account) == ["4..6/0..2: kept 4..6/0..2"]
+}
+
+test "a negative gap is refused, as a minimum below 1 is" {
+  expect Gap.of(-1) is none and Gap.of(0) == 0
+}
