@@ -3,6 +3,7 @@ import random
 import tiling
 
 const min_length = 5
+const gap = 5
 
 // The hash ignores this bit of a token, as one might ignore case.
 const capital = 1 << 16
@@ -27,6 +28,9 @@ fn main() -> u8 {
     word
   }))
 
+  // With a minimum of 1, nearly every one of these tokens is a pair and a move by itself.
+  distinct = List.filled_by(size, at => at)
+  time_with("tokens shuffled", distinct, shuffled(distinct, 1, edit rng), 1, token => u64(token))
   0
 }
 
@@ -36,12 +40,19 @@ fn usage() -> u8 {
 }
 
 fn time(name: Str, left: [Int], right: [Int]) {
+  time_with(name, left, right, min_length, token => u64(token % capital))
+}
+
+fn time_with(name: Str, left: [Int], right: [Int], minimum: Int, hash: pure fn(Int) -> u64) {
   start = Clock.monotonic()
-  found = tiling.tile(left, right, min_length, (a, b) => a == b, token => u64(token % capital))
-  elapsed = (Clock.monotonic() - start).ms()
-  Console.print(
-    "{name}: {found.pairs.size} pairs, similarity {found.similarity().to_fixed(3)}, {elapsed} ms"
-  )
+  found = tiling.tile(left, right, minimum, (a, b) => a == b, hash)
+  tiled = Clock.monotonic()
+  account = found.account(gap)
+  accounted = Clock.monotonic()
+
+  score = found.similarity().to_fixed(3)
+  Console.print("{name}: {found.pairs.size} pairs, similarity {score}, {(tiled - start).ms()} ms")
+  Console.print("  account: {account.moves.size} moves, {(accounted - tiled).ms()} ms")
 }
 
 // Words of a large vocabulary, of which a few are very common.
