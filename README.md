@@ -29,7 +29,8 @@ fn main() {
 3 words: 3 -> 0
 new: and
 ```
-demo/main.stet is a longer example, which compares two drafts and ignores case.
+demo/main.stet is a longer example, which compares two drafts, ignores case and prints an account of
+the changes.
 
 ## What it does
 `tile(left, right, min_length, equal, hash)` does greedy string tiling. It takes the longest run of
@@ -41,6 +42,7 @@ to the run that starts first in `left`, and then to the one that starts first in
 | `pairs` | A `Pair { left, right, size }` for each shared passage, moved or not, in the order taken, so longest first. `left` and `right` are where it starts, counting tokens from 0. |
 | `left_unmatched`, `right_unmatched` | A `Span { start, end }` for each stretch of unpaired tokens, in order. `end` is exclusive. |
 | `similarity()` | The share of both sides' tokens that are paired, from 0 to 1. Two empty sequences score 1. |
+| `account(gap)` | What moved, what stayed and what was edited, as described below. |
 
 You can read and compare a result, but not build or alter one. To write one as JSON or bytes, put
 its three fields in a record of your own.
@@ -52,6 +54,46 @@ its three fields in a record of your own.
   `tiling.MinLength.of(n)`, which returns none if it's too small.
 - Greedy choice can miss the greatest coverage: one long match wins over two shorter ones that it
   cuts into. Swapping the inputs can change how ties fall, and so the score.
+
+## What moved, what stayed and what was edited
+One insertion shifts every pair after it, and one edit cuts a passage in two, so the pairs don't say
+what moved. `account(gap)` does. Add this to the example above:
+
+```stet
+  account = found.account(gap: 0)
+  for step in account.steps {
+    Console.print(match step {
+      :kept(left, right) => "kept {left.start}..{left.end} as {right.start}..{right.end}"
+      :deleted(left) => "deleted {left.start}..{left.end}"
+      :inserted(right) => "inserted {right.start}..{right.end}"
+      :moved_out(left, number) => "move {number} out of {left.start}..{left.end}"
+      :moved_in(right, number) => "move {number} into {right.start}..{right.end}"
+    })
+  }
+```
+```text
+move 0 into 0..3
+inserted 3..4
+kept 0..3 as 4..7
+move 0 out of 3..6
+```
+
+- **What stayed.** Of all sets of pairs that come in the same order on both sides, the one with the
+  most tokens stayed, and every other pair moved. If sets tie, the first pair on the left that only
+  one of them has decides for that set.
+- **`moves`** has a `Move { left, right, steps }` for each passage that moved, in left order, and a
+  move's number is its index. Two moved pairs are in one move when the second is the next pair after
+  the first on both sides, with at most `gap` tokens between them on each. A move spans from its
+  first pair's start to its last pair's end.
+- **`steps`** is in reading order. Before, between and after the kept steps, the deleted and
+  moved-out ones come first, in left order, and then the inserted and moved-in ones, in right order.
+  No step is empty, and deleted and inserted spans are as long as they can be.
+- **Edits inside a move** are only in that move's own `steps`, which are kept, deleted and inserted
+  ones in the same order. All positions count from the start of the whole sequence.
+- `gap` is at least 0, and passing less panics. `tiling.Gap.of(n)` checks a number from outside.
+  Asking doesn't change the pairs, so you can ask again with another gap.
+- **Where a phrase repeats, `tile`'s tie rule picks the copy, so it may be called moved although
+  another copy stood in place.** From `p q r x a b` to `a b p q r y a b`, `a b` moves to the front.
 
 ## Speed
 Rolling hashes and a binary search on the length make typical inputs take close to linear time.
@@ -71,6 +113,9 @@ The last is the slowest that we know of for a hash that never collides. Collisio
 if they're everywhere, or inside a long run of one token. A constant hash takes 5 s for 20,000
 tokens, and 100,000 copies of one token, with a collision in the middle, take 100 s. The rolling
 hash isn't keyed, so input that's built to collide can be slow too.
+
+An account's time depends only on the number of pairs, as n log n. For half a million shuffled
+pairs, it takes about half as long as finding them.
 
 ## What's proved
 The claims are on `tile` in tiling.stet, and in proved.stet.
@@ -115,4 +160,7 @@ The build still checks some indexes and sums at run time.
 - Up to 1,000 collisions, scattered through drafts of 100,000 tokens or through repeated phrases,
   change no answer and take under 5 s (test/collisions.stet).
 - Bytes, words, floats and tokens that can't be copied are tried in tests/examples.tests.
+- Accounts are compared with brute force, which tries every set of pairs, for every order of up to
+  six pairs and for generated inputs (tests/account_agreement.tests). test/large_account.stet checks
+  the moves of a draft of 800,000 pairs, and the time for half a million shuffled ones.
 - Another project can read and compare a result, and can't build or alter one (test/read_only.sh).
