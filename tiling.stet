@@ -31,6 +31,8 @@ pub type Tiling {
   pub readonly left_unmatched: List<Span>,
   pub readonly right_unmatched: List<Span>,
 }
+  claim board.are_disjoint(@pairs)  // No token belongs to two pairs.
+  claim every pair in @pairs { pair.fits(@left_size(), @right_size()) }
 
 // Takes the longest run of unpaired tokens that the two sequences share, again and again, until
 // none reaches min_length. A tie goes to the run that starts first in left, and then to the one
@@ -52,9 +54,6 @@ pub fn tile<T>(
     pair.size >= min_length and pair.is_match(left, right, equal)
   }
 
-  // No token belongs to two pairs.
-  claim board.are_disjoint(result.pairs)
-
   // A token is reported as unmatched exactly when it's in no pair.
   claim spans.are_separate(result.left_unmatched, left.size)
   claim spans.are_separate(result.right_unmatched, right.size)
@@ -67,8 +66,7 @@ pub fn tile<T>(
   }
 
   // On each side, the paired and the unmatched tokens add up to all of them.
-  claim result.pairs.sum(pair => pair.size) + spans.total_size(result.left_unmatched) == left.size
-  claim result.pairs.sum(pair => pair.size) + spans.total_size(result.right_unmatched) == right.size
+  claim result.left_size() == left.size and result.right_size() == right.size
 
   // The unpaired tokens hold no common run that reaches the minimum.
   claim if is_hash_valid { not result.leaves_a_run(left, right, min_length, equal) }
@@ -137,6 +135,15 @@ pub fn Tiling.account(self, gap: Gap) -> Account {
 }
 
 inline fn token_count(unmatched: [Span]) -> Int { unmatched.sum(span => span.end - span.start) }
+
+// How many tokens each sequence had.
+pub spec fn Tiling.left_size(self) -> Int {
+  @pairs.sum(pair => pair.size) + spans.total_size(@left_unmatched)
+}
+
+pub spec fn Tiling.right_size(self) -> Int {
+  @pairs.sum(pair => pair.size) + spans.total_size(@right_unmatched)
+}
 
 // Tokens that are equal have the same hash.
 pub spec fn is_valid_hash<T: Exact>(

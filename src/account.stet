@@ -12,6 +12,9 @@ pub data Account { moves: List<Move>, steps: List<Step> }
 pub data Move { left: Span, right: Span, steps: List<Step> }
 
 pub fn of_pairs(pairs: [Pair], left_size: Size, right_size: Size, gap: Int) -> Account {
+  proved require board.are_disjoint(pairs)
+    and every pair in pairs { pair.fits(left_size, right_size) }
+
   ordered = Layout.new(pairs)
   (kept, moves) = group(ordered, chain.heaviest(ordered), gap)
 

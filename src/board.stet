@@ -90,6 +90,11 @@ pub spec fn Pair.is_apart_from(self, other: Pair) -> Bool {
     and (@right + @size <= other.right or other.right + other.size <= @right)
 }
 
+// On both sides, the block ends before the other's starts.
+pub spec fn Pair.precedes(self, other: Pair) -> Bool {
+  @left + @size <= other.left and @right + @size <= other.right
+}
+
 pub spec fn are_disjoint(pairs: [Pair]) -> Bool {
   every later in 0..pairs.size {
     every earlier in 0..later { pairs[later].is_apart_from(pairs[earlier]) }
