@@ -4,6 +4,7 @@ pub module
 
 import ./src/account
 import ./src/board { Board }
+import ./src/chain
 import ./src/greedy
 import ./src/mismatches { Mismatches }
 import ./src/search { Search }
@@ -128,6 +129,16 @@ pub inline fn Tiling.similarity(self) -> F64 {
 // Two of the other pairs are in one move when the second is the next pair after the first on both
 // sides, with at most `gap` tokens between them on each.
 pub fn Tiling.account(self, gap: Gap) -> Account {
+  // The steps give every token once and in order, on each side. So do a move's, for its spans.
+  claim result.reads_all(@left_size(), @right_size())
+  claim result.lists_each_move()
+
+  // The kept pairs are in the same order on both sides, and no such set has more tokens.
+  claim chain.is_heaviest(steps.kept_in(result.steps), @pairs)
+
+  // Every pair is kept once, in the main list or in a move, and nothing else is kept.
+  claim is_permutation(steps.kept_in(result.steps) + account.kept_inside(result.moves), @pairs)
+
   paired = @pairs.sum(pair => pair.size)
   left_size = paired + token_count(@left_unmatched)
   right_size = paired + token_count(@right_unmatched)

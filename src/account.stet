@@ -5,6 +5,8 @@ import ./layout { Layout }
 import ./spans { Span }
 import ./steps { Place, Step, Stretch }
 
+part proofs/account
+
 // The moves are in left order. Unmatched tokens inside a move are in its steps, and not in these.
 pub data Account { moves: List<Move>, steps: List<Step> }
 
@@ -14,13 +16,39 @@ pub data Move { left: Span, right: Span, steps: List<Step> }
 pub fn of_pairs(pairs: [Pair], left_size: Size, right_size: Size, gap: Int) -> Account {
   proved require board.are_disjoint(pairs)
     and every pair in pairs { pair.fits(left_size, right_size) }
+  claim result.reads_all(left_size, right_size) and result.lists_each_move()
+  claim chain.is_heaviest(steps.kept_in(result.steps), pairs)
+  claim is_permutation(steps.kept_in(result.steps) + kept_inside(result.moves), pairs)
 
   ordered = Layout.new(pairs)
   (kept, moves) = group(ordered, chain.heaviest(ordered), gap)
 
   moved_out = List.filled_by(moves.size, number => Place { span: moves[number].left, number })
   var moved_in = List.filled_by(moves.size, number => Place { span: moves[number].right, number })
+  spec unsorted = moved_in
+  prove every pair in ordered.pairs { pair.fits(left_size, right_size) }
+  prove every place in unsorted { place.span.start < place.span.end <= right_size }
+  prove every later in 0..unsorted.size {
+    every earlier in 0..later { are_apart(unsorted[earlier].span, unsorted[later].span) }
+  }
+
+  prove every place in unsorted {
+    every pair in kept {
+      place.span.end <= pair.right or pair.right + pair.size <= place.span.start
+    }
+  }
+
   moved_in.sort_by_int(place => place.span.start)
+  prove every place in moved_in { place.span.start < place.span.end <= right_size }
+  prove every later in 0..moved_in.size {
+    every earlier in 0..later { are_apart(moved_in[earlier].span, moved_in[later].span) }
+  }
+
+  prove every place in moved_in {
+    every pair in kept {
+      place.span.end <= pair.right or pair.right + pair.size <= place.span.start
+    }
+  }
 
   main_steps = steps.list(
     kept,
@@ -33,14 +61,40 @@ pub fn of_pairs(pairs: [Pair], left_size: Size, right_size: Size, gap: Int) -> A
 
 // Returns the pairs that stayed, and the moves that the others make up.
 fn group(ordered: Layout, stayed: [Bool], gap: Int) -> (List<Pair>, List<Move>) {
+  require stayed.size == ordered.pairs.size
+  claim result.0 == chain.marked(ordered.pairs, stayed)
+  claim are_made_of(ordered.pairs, result.0, result.1) and lie_apart(result.0, result.1)
+  claim is_permutation(result.0 + kept_inside(result.1), ordered.pairs)
+
+  spec pairs = ordered.pairs
   var kept = List<Pair>(), moves = List<Move>(), start = 0
   for at, pair in ordered.pairs {
+    invariant start == at or (start < at < pairs.size and not stayed[at])
+    invariant is_run(ordered, start, min(at + 1, pairs.size))
+    invariant kept == chain.marked(pairs, stayed[..at])
+    invariant are_made_of(pairs[..start], kept, moves) and lie_apart(kept, moves)
+    invariant every move in moves {
+      every later in start..pairs.size { move.misses(pairs[later]) }
+    }
+
+    invariant is_permutation(kept + kept_inside(moves), pairs[..start])
+
+    prove chain.marked(pairs, stayed[..at + 1]) == kept + if stayed[at] { [pair] } else { [] }
     if stayed[at] {
       kept.push(pair)
     } else if joins_next(ordered, stayed, at, gap) {
       continue
     } else {
-      moves.push(move_of(ordered.pairs[start..at + 1]))
+      proof run_stands_alone(ordered, start, at + 1)
+      move = move_of(ordered.pairs[start..at + 1])
+      prove every other in 0..pairs.size {
+        if other < start or other > at { move.misses(pairs[other]) }
+      }
+
+      prove every earlier in moves { earlier.misses(pairs[start]) and earlier.misses(pair) }
+      prove kept_inside(moves + [move]) == kept_inside(moves) + pairs[start..at + 1]
+      prove pairs[..at + 1] == pairs[..start] + pairs[start..at + 1]
+      moves.push(move)
     }
 
     start = at + 1
@@ -61,6 +115,10 @@ fn joins_next(ordered: Layout, stayed: [Bool], at: Size, gap: Int) -> Bool {
 
 fn move_of(pairs: [Pair]) -> Move {
   require not pairs.is_empty()
+  proved require chain.is_in_order(pairs) and every pair in pairs { pair.size > 0 }
+  claim result.reads_all() and steps.kept_in(result.steps) == pairs
+  claim result.starts_with(pairs[0]) and result.ends_with(pairs[pairs.size - 1])
+  claim result.left.start < result.left.end and result.right.start < result.right.end
 
   first = pairs[0]
   last = pairs[pairs.size - 1]
@@ -69,4 +127,37 @@ fn move_of(pairs: [Pair]) -> Move {
   own_steps =
     steps.list(pairs, Stretch { whole: left, moves: [] }, Stretch { whole: right, moves: [] })
   Move { left, right, steps: own_steps }
+}
+
+// The claims are written in terms of these definitions.
+
+// The steps give every token of each side once and in order, and each move's do so for its spans.
+pub spec fn Account.reads_all(self, left_size: Size, right_size: Size) -> Bool {
+  steps.read_all_of(@steps, :left, Span { start: 0, end: left_size })
+    and steps.read_all_of(@steps, :right, Span { start: 0, end: right_size })
+    and steps.are_well_formed(@steps)
+    and every move in @moves { move.reads_all() }
+}
+
+spec fn Move.reads_all(self) -> Bool {
+  steps.read_all_of(@steps, :left, @left)
+    and steps.read_all_of(@steps, :right, @right)
+    and steps.are_well_formed(@steps)
+    and steps.moves_in(@steps, :left) == []
+    and steps.moves_in(@steps, :right) == []
+}
+
+// Each move goes out once, in the order of their numbers, and comes in once, with its whole spans.
+pub spec fn Account.lists_each_move(self) -> Bool {
+  moved_out = steps.moves_in(@steps, :left)
+  moved_in = steps.moves_in(@steps, :right)
+  moved_out.size == @moves.size and moved_in.size == @moves.size and every number, move in @moves {
+    moved_out[number].number == number
+      and moved_out[number].span == move.left
+      and any place in moved_in { place.number == number and place.span == move.right }
+  }
+}
+
+pub spec fn kept_inside(moves: [Move]) -> [Pair] {
+  moves.flat_map(move => steps.kept_in(move.steps))
 }

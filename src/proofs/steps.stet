@@ -1,0 +1,28 @@
+// Follows the list of steps as it grows.
+part of steps
+
+spec fn Cursor.has_read(self, steps: [Step], stretch: Stretch) -> Bool {
+  stretch.whole.start <= @at <= stretch.whole.end
+    and @next_move <= stretch.moves.size
+    and (every later in @next_move..stretch.moves.size { @at <= stretch.moves[later].span.start })
+    and tokens_in(steps, @side) == range_list(stretch.whole.start, @at)
+    and moves_in(steps, @side) == stretch.moves[..@next_move]
+}
+
+// The steps that were added keep nothing, and leave the other side alone.
+spec fn only_read(side: Side, before: [Step], after: [Step]) -> Bool {
+  other: Side = if side == :left { :right } else { :left }
+  tokens_in(after, other) == tokens_in(before, other)
+    and moves_in(after, other) == moves_in(before, other)
+    and kept_in(after) == kept_in(before)
+    and if are_well_formed(before) { are_well_formed(after) } else { true }
+}
+
+proof fn one_more(steps: [Step], step: Step) {
+  claim every side: Side {
+    tokens_in(steps + [step], side) == tokens_in(steps, side) + step.tokens(side)
+      and moves_in(steps + [step], side) == moves_in(steps, side) + step.places(side)
+  }
+
+  claim kept_in(steps + [step]) == kept_in(steps) + step.pairs()
+}
