@@ -135,6 +135,7 @@ pub fn Tiling.account(self, gap: Gap) -> Account {
 
   // The kept pairs are in the same order on both sides, and no such set has more tokens.
   claim chain.is_heaviest(steps.kept_in(result.steps), @pairs)
+  claim chain.wins_ties(steps.kept_in(result.steps), @pairs)
 
   // Every pair is kept once, in the main list or in a move, and nothing else is kept.
   claim is_permutation(steps.kept_in(result.steps) + account.kept_inside(result.moves), @pairs)

@@ -18,6 +18,7 @@ pub fn of_pairs(pairs: [Pair], left_size: Size, right_size: Size, gap: Int) -> A
     and every pair in pairs { pair.fits(left_size, right_size) }
   claim result.reads_all(left_size, right_size) and result.lists_each_move()
   claim chain.is_heaviest(steps.kept_in(result.steps), pairs)
+  claim chain.wins_ties(steps.kept_in(result.steps), pairs)
   claim is_permutation(steps.kept_in(result.steps) + kept_inside(result.moves), pairs)
 
   ordered = Layout.new(pairs)

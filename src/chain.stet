@@ -11,6 +11,7 @@ part proofs/chain
 pub fn heaviest(layout: Layout) -> List<Bool> {
   claim result.size == layout.pairs.size
   claim is_heaviest(marked(layout.pairs, result), layout.pairs)
+  claim wins_ties(marked(layout.pairs, result), layout.pairs)
 
   weights = weights_from(layout)
   spec pairs = layout.pairs
@@ -21,6 +22,14 @@ pub fn heaviest(layout: Layout) -> List<Bool> {
   spec most = missing
   for at, pair in layout.pairs {
     invariant is_taken.size == at
+    invariant every done in 0..at {
+      is_taken[done] == (weights[done] == most - weight(marked(pairs, is_taken[..done])))
+    }
+
+    invariant every done in 0..pairs.size {
+      marked(pairs, is_taken).has(pairs[done]) == (done < at and is_taken[done])
+    }
+
     invariant is_chain_of(marked(pairs, is_taken), pairs)
       and weight(marked(pairs, is_taken)) + missing == most
     invariant every one in marked(pairs, is_taken) {
@@ -49,6 +58,12 @@ pub fn heaviest(layout: Layout) -> List<Bool> {
     if not rival.is_empty() and pairs.find_where(pair => pair == rival[0]) is some(first) {
       weighs_at_most(rival, first, layout, weights)
     }
+  }
+
+  prove every rival: List<Pair> {
+    if is_chain_of(rival, pairs) and weight(rival) == most { beats(marked(pairs, is_taken), rival) }
+  } by {
+    differs_first_at_taken(rival, 0, most, layout, weights, is_taken)
   }
 
   is_taken
@@ -107,5 +122,18 @@ pub spec fn is_chain_of(chain: [Pair], pairs: [Pair]) -> Bool {
 pub spec fn is_heaviest(chain: [Pair], pairs: [Pair]) -> Bool {
   is_chain_of(chain, pairs) and every rival: List<Pair> {
     if is_chain_of(rival, pairs) { weight(rival) <= weight(chain) }
+  }
+}
+
+pub spec fn wins_ties(chain: [Pair], pairs: [Pair]) -> Bool {
+  every rival: List<Pair> {
+    if is_chain_of(rival, pairs) and weight(rival) == weight(chain) { beats(chain, rival) }
+  }
+}
+
+// The first pair on the left that only one of the two has isn't the rival's.
+spec fn beats(chain: [Pair], rival: [Pair]) -> Bool {
+  every theirs in rival {
+    chain.has(theirs) or any ours in chain { ours.left < theirs.left and not rival.has(ours) }
   }
 }

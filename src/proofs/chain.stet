@@ -29,3 +29,53 @@ proof fn weighs_at_most(chain: [Pair], first: Int, layout: Layout, weights: [Int
     weighs_at_most(chain[1..], second, layout, weights)
   }
 }
+
+// A rival has agreed with the pairs taken before `at`, and `rest` is what's left of it. Its next
+// pair makes up the missing weight, so that pair is taken unless an earlier one is.
+proof fn differs_first_at_taken(
+  rest: [Pair],
+  at: Int,
+  most: Int,
+  layout: Layout,
+  weights: [Int],
+  is_taken: [Bool],
+) {
+  spec pairs = layout.pairs
+
+  require 0 <= at <= pairs.size, is_taken.size == pairs.size, weights.size == pairs.size
+  require every i in 0..pairs.size { is_weighed(i, pairs, weights) }
+  require every i in 0..pairs.size {
+    is_taken[i] == (weights[i] == most - weight(marked(pairs, is_taken[..i])))
+  }
+
+  require is_chain_of(rest, pairs), weight(rest) == most - weight(marked(pairs, is_taken[..at]))
+  require every i, pair in pairs {
+    if rest.has(pair) { i >= at and weights[i] <= weight(rest) }
+  }
+
+  decreases pairs.size - at
+
+  claim every i, theirs in pairs {
+    if rest.has(theirs) and not is_taken[i] {
+      any ours in at..i { is_taken[ours] and not rest.has(pairs[ours]) }
+    }
+  }
+
+  if at < pairs.size {
+    prove marked(pairs, is_taken[..at + 1])
+      == marked(pairs, is_taken[..at]) + if is_taken[at] { [pairs[at]] } else { [] }
+    if rest.has(pairs[at]) {
+      prove rest[0] == pairs[at]
+      weighs_at_most(rest, at, layout, weights)
+      prove is_taken[at] and is_weighed(at, pairs, weights)
+      prove weight(rest) == rest[0].size + weight(rest[1..])
+      prove every i, pair in pairs {
+        if rest[1..].has(pair) { pairs[at].precedes(pair) and i > at }
+      }
+
+      differs_first_at_taken(rest[1..], at + 1, most, layout, weights, is_taken)
+    } else if not is_taken[at] {
+      differs_first_at_taken(rest, at + 1, most, layout, weights, is_taken)
+    }
+  }
+}
