@@ -34,6 +34,8 @@ pub type Tiling {
 }
   claim board.are_disjoint(@pairs)  // No token belongs to two pairs.
   claim every pair in @pairs { pair.fits(@left_size(), @right_size()) }
+  claim spans.are_separate(@left_unmatched, @left_size()) and @left_size() <= 1 << 48
+  claim spans.are_separate(@right_unmatched, @right_size()) and @right_size() <= 1 << 48
 
 // Takes the longest run of unpaired tokens that the two sequences share, again and again, until
 // none reaches min_length. A tie goes to the run that starts first in left, and then to the one
@@ -139,6 +141,9 @@ pub fn Tiling.account(self, gap: Gap) -> Account {
 
   // Every pair is kept once, in the main list or in a move, and nothing else is kept.
   claim is_permutation(steps.kept_in(result.steps) + account.kept_inside(result.moves), @pairs)
+
+  claim never panics
+  claim terminates
 
   paired = @pairs.sum(pair => pair.size)
   left_size = paired + token_count(@left_unmatched)

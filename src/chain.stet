@@ -78,6 +78,7 @@ fn weights_from(layout: Layout) -> List<Int> {
   var weights = List.filled(layout.pairs.size, 0), by_rank = Peaks.new(layout.pairs.size)
   for at, pair in reverse layout.pairs {
     invariant weights.size == pairs.size and by_rank.heights.size == pairs.size
+    invariant every done in at..pairs.size { pairs[done].left + weights[done] <= 1 << 57 }
     invariant every done in at..pairs.size { is_weighed(done, pairs, weights) }
     invariant every done in at..pairs.size { by_rank.heights[layout.ranks[done]] == weights[done] }
     invariant every rank in 0..pairs.size {
