@@ -25,32 +25,8 @@ pub fn of_pairs(pairs: [Pair], left_size: Size, right_size: Size, gap: Int) -> A
   (kept, moves) = group(ordered, chain.heaviest(ordered), gap)
 
   moved_out = List.filled_by(moves.size, number => Place { span: moves[number].left, number })
-  var moved_in = List.filled_by(moves.size, number => Place { span: moves[number].right, number })
-  spec unsorted = moved_in
+  moved_in = places_on_right(moves)
   prove every pair in ordered.pairs { pair.fits(left_size, right_size) }
-  prove every place in unsorted { place.span.start < place.span.end <= right_size }
-  prove every later in 0..unsorted.size {
-    every earlier in 0..later { are_apart(unsorted[earlier].span, unsorted[later].span) }
-  }
-
-  prove every place in unsorted {
-    every pair in kept {
-      place.span.end <= pair.right or pair.right + pair.size <= place.span.start
-    }
-  }
-
-  moved_in.sort_by_int(place => place.span.start)
-  prove every place in moved_in { place.span.start < place.span.end <= right_size }
-  prove every later in 0..moved_in.size {
-    every earlier in 0..later { are_apart(moved_in[earlier].span, moved_in[later].span) }
-  }
-
-  prove every place in moved_in {
-    every pair in kept {
-      place.span.end <= pair.right or pair.right + pair.size <= place.span.start
-    }
-  }
-
   main_steps = steps.list(
     kept,
     Stretch { whole: Span { start: 0, end: left_size }, moves: moved_out },
@@ -58,6 +34,24 @@ pub fn of_pairs(pairs: [Pair], left_size: Size, right_size: Size, gap: Int) -> A
   )
 
   Account { moves, steps: main_steps }
+}
+
+fn places_on_right(moves: [Move]) -> List<Place> {
+  claim result.size == moves.size and result.sorted((a, b) => a.span.start < b.span.start)
+  claim every number in 0..moves.size {
+    any place in result { place.number == number }
+  }
+
+  claim every later, place in result {
+    place.number < moves.size
+      and place.span == moves[place.number].right
+      and every earlier in 0..later { result[earlier].number != place.number }
+  }
+
+  var places = List.filled_by(moves.size, number => Place { span: moves[number].right, number })
+  prove every number in 0..moves.size { places[number].number == number }
+  places.sort_by_int(place => place.span.start)
+  places
 }
 
 // Returns the pairs that stayed, and the moves that the others make up.

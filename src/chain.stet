@@ -77,22 +77,16 @@ fn weights_from(layout: Layout) -> List<Int> {
   spec pairs = layout.pairs
   var weights = List.filled(layout.pairs.size, 0), by_rank = Peaks.new(layout.pairs.size)
   for at, pair in reverse layout.pairs {
-    invariant weights.size == pairs.size and by_rank.heights.size == pairs.size
-    invariant every done in at..pairs.size { pairs[done].left + weights[done] <= 1 << 57 }
+    // The pairs after this one have their weights, and by_rank has those and no others.
     invariant every done in at..pairs.size { is_weighed(done, pairs, weights) }
+    invariant every done in at..pairs.size { pairs[done].left + weights[done] <= 1 << 57 }
     invariant every done in at..pairs.size { by_rank.heights[layout.ranks[done]] == weights[done] }
     invariant every rank in 0..pairs.size {
       by_rank.heights[rank] == 0 or any done in at..pairs.size { layout.ranks[done] == rank }
     }
 
     rank = layout.ranks[at]
-    spec before = weights
     weights[at] = pair.size + by_rank.highest_from(rank + 1)
-    prove is_weighed(at, pairs, weights)
-    prove every done in at + 1..pairs.size { is_weighed(done, pairs, weights) } by {
-      prove is_weighed(done, pairs, before)
-    }
-
     by_rank.raise(rank, weights[at])
   }
 

@@ -21,17 +21,9 @@ pub fn Layout.new(unordered: [Pair]) -> Layout {
 
   var pairs = copy unordered
   pairs.sort_by_int(pair => pair.left)
-  prove every pair in pairs { pair.size > 0 }
-  prove board.are_disjoint(pairs)
 
   var by_right = List.filled_by(pairs.size, at => at)
-  spec unsorted = by_right
   by_right.sort_by_int(at => pairs[at].right)
-  prove every at in by_right { 0 <= at < pairs.size }
-  prove every at in 0..pairs.size { by_right.has(at) } by { prove unsorted[at] == at }
-  prove every later in 0..pairs.size {
-    every earlier in 0..later { by_right[earlier] != by_right[later] }
-  }
 
   var ranks = List<Size>.filled(pairs.size, 0)
   for rank, at in by_right {

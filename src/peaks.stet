@@ -28,7 +28,6 @@ pub fn Peaks.raise(edit self, position: Size, height: Int) {
   var at: Int = position
   while at >= 0 {
     decreases at
-    invariant at <= position and @tree.size == old @tree.size
     invariant every block in 0..@tree.size {
       @tree[block] == (old @tree)[block]
         or (block <= position and @tree[block] == max((old @tree)[block], height))
@@ -39,9 +38,7 @@ pub fn Peaks.raise(edit self, position: Size, height: Int) {
     }
 
     @tree[at] = max(@tree[at], height)
-    prove every block in enclosing_block(at) + 1..at { block_end(block) <= at } by {
-      is_skipped(block, at)
-    }
+    prove every block in enclosing_block(at) + 1..at { block_end(block) <= at }
 
     at = enclosing_block(at)
   }
@@ -55,7 +52,6 @@ pub fn Peaks.highest_from(self, start: Size) -> Int {
   var highest = 0, at: Int = start
   while at < @tree.size {
     decreases @tree.size - at
-    invariant at >= start and highest >= 0
     invariant every done in start..min(at, @tree.size) { @heights[done] <= highest }
     invariant highest == 0 or any later in start..@tree.size { highest <= @heights[later] }
 
@@ -77,10 +73,4 @@ fn enclosing_block(at: Size) -> Int {
   claim -1 <= result < at
 
   (at & (at + 1)) - 1
-}
-
-// The blocks that start between one and its enclosing block end before they reach it.
-proof fn is_skipped(block: Size, at: Size) {
-  require enclosing_block(at) < block < at
-  claim block_end(block) <= at by bits
 }

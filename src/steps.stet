@@ -37,6 +37,7 @@ pub fn list(kept: [Pair], left: Stretch, right: Stretch) -> List<Step> {
   var on_left = Cursor { side: :left, at: left.whole.start }
   var on_right = Cursor { side: :right, at: right.whole.start }
   for turn, pair in kept {
+    // Each side has been read up to its cursor, and no further.
     invariant on_left.side == :left and on_left.has_read(steps, left)
     invariant on_right.side == :right and on_right.has_read(steps, right)
     invariant every later in turn..kept.size {
@@ -54,6 +55,8 @@ pub fn list(kept: [Pair], left: Stretch, right: Stretch) -> List<Step> {
       Span { start: pair.right, end: on_right.at },
     )
     proof one_more(steps, step)
+
+    // On each side, the pair's tokens carry on from those that have been read.
     proof range_list_join(left.whole.start, pair.left, on_left.at)
     proof range_list_join(right.whole.start, pair.right, on_right.at)
     steps.push(step)
@@ -83,16 +86,13 @@ fn Cursor.read_to(edit self, end: Size, stretch: Stretch, edit steps: List<Step>
     invariant @side == old @side and @at <= end and @has_read(steps, stretch)
     invariant only_read(@side, old steps, steps)
 
-    proof range_list_join(stretch.whole.start, @at, place.span.start)
     @read_unmatched_to(place.span.start, edit steps)
     proof one_more(steps, @side.moved(place))
-    proof range_list_join(stretch.whole.start, place.span.start, place.span.end)
     steps.push(@side.moved(place))
     @at = place.span.end
     @next_move += 1
   }
 
-  proof range_list_join(stretch.whole.start, @at, end)
   @read_unmatched_to(end, edit steps)
 }
 
@@ -101,7 +101,6 @@ fn Cursor.read_unmatched_to(edit self, end: Size, edit steps: List<Step>) {
   claim tokens_in(steps, @side) == tokens_in(old steps, @side) + range_list(old @at, end)
   claim moves_in(steps, @side) == moves_in(old steps, @side)
 
-  proof one_more(steps, @side.unmatched(Span { start: @at, end }))
   if @at < end { steps.push(@side.unmatched(Span { start: @at, end })) }
   @at = end
 }

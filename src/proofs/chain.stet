@@ -21,11 +21,7 @@ proof fn weighs_at_most(chain: [Pair], first: Int, layout: Layout, weights: [Int
   decreases chain.size
   claim weight(chain) <= weights[first]
 
-  prove is_weighed(first, layout.pairs, weights)
-  prove weight(chain) == chain[0].size + weight(chain[1..])
-
   if chain.size > 1 and layout.pairs.find_where(pair => pair == chain[1]) is some(second) {
-    prove chain[0].precedes(chain[1]) and first < second
     weighs_at_most(chain[1..], second, layout, weights)
   }
 }
@@ -62,16 +58,8 @@ proof fn differs_first_at_taken(
   }
 
   if at < pairs.size {
-    prove marked(pairs, is_taken[..at + 1])
-      == marked(pairs, is_taken[..at]) + if is_taken[at] { [pairs[at]] } else { [] }
     if rest.has(pairs[at]) {
-      prove rest[0] == pairs[at]
       weighs_at_most(rest, at, layout, weights)
-      prove is_taken[at] and is_weighed(at, pairs, weights)
-      prove weight(rest) == rest[0].size + weight(rest[1..])
-      prove every i, pair in pairs {
-        if rest[1..].has(pair) { pairs[at].precedes(pair) and i > at }
-      }
 
       differs_first_at_taken(rest[1..], at + 1, most, layout, weights, is_taken)
     } else if not is_taken[at] {
