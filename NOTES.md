@@ -28,10 +28,4 @@
 - A few collisions or NaNs in ordinary input don't make the time quadratic or worse.
 - A `hash` that disagrees with `equal` isn't noticed, and a collision inside a long run of one token
   may be slow. The owner has accepted both.
-- If sets of pairs tie for what stayed, the first pair on the left that only one of them has decides
-  for that set.
-- Two moved pairs are in one move when the second is the next pair after the first on both sides,
-  with at most the gap between them on each. A negative gap panics, as a minimum below 1 does.
-- Between kept steps, the left's steps come first and then the right's, each in order. No step is
-  empty, and deleted and inserted spans are as long as they can be.
 - An account of half a million shuffled pairs takes about as long as finding them, or less.

@@ -118,7 +118,7 @@ An account's time depends only on the number of pairs, as n log n. For half a mi
 pairs, it takes about half as long as finding them.
 
 ## What's proved
-The claims are on `tile` in tiling.stet, and in proved.stet.
+The claims are on `Tiling`, `tile` and `account` in tiling.stet, and in proved.stet.
 
 For any `equal` and `hash`:
 - The two blocks of a pair are equal token for token, and at least `min_length` long. Each proposed
@@ -139,14 +139,29 @@ If equal tokens have the same hash, then also:
   (src/greedy.stet), so it's the one that brute force finds.
 - Collisions change no answer: any two such hashes give the same pairs and the same unmatched spans.
 
+For the account of any result, with any gap:
+- The steps' left spans, read in order, give every left token once and in order, and likewise on the
+  right. A move's own steps do the same for its two spans. No step is empty.
+- The pairs that are kept in the main list are in the same order on both sides, and no such set has
+  more tokens. If sets tie, it's the one that the rule for ties picks.
+- Every pair is kept exactly once, in the main list or in one move, and nothing else is kept.
+- The moves are numbered in left order. Each has one moved-out step and one moved-in step, with its
+  whole span on that side.
+- `account` doesn't panic or loop forever.
+
+The rest is only tested: which pairs join in a move, that a move starts and ends with a pair, that
+the left's steps come before the right's, and that deleted and inserted spans are as long as they
+can be.
+
 ### Where the proofs stop
 - They're for tokens of type Int, which stands in for the others, since `tile` only passes tokens
   to `equal` and `hash`.
-- They assume that `equal` and `hash` return, that `min_length` is at least 1, that memory doesn't
-  run out, and that Stet's standard library meets its own claims.
+- They assume that `equal` and `hash` return, that `min_length` is at least 1 and `gap` at least 0,
+  that memory doesn't run out, and that Stet's standard library meets its own claims, of which some
+  are assumed and not proved.
 - Nothing checks that your `hash` agrees with your `equal`.
 - They set no limit on time or memory. Those are only measured, by bench/main.stet, and time is
-  tested by test/collisions.stet.
+  tested by test/collisions.stet and test/large_account.stet.
 
 The build still checks some indexes and sums at run time.
 
