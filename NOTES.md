@@ -1,10 +1,11 @@
 # Notes
 
 ## Open questions
-- Is writing a whole `Tiling` as JSON or bytes a way to "read a result as today"? A format also
-  reads back, which would build one, so a caller's record that holds a `Tiling` can no longer have a
-  format, and has to hold the three fields instead. Writing could stay if every read failed at run
-  time, but then a caller could save what it can't load. I chose the error at compile time.
+- Who gets a stretch that two moves could both take? From `a b x c d p q r s t` to
+  `p q r s t a b y c d`, with a gap of 0 and a margin of 1, `x` and `y` come just after move 0 and
+  just before move 1. The ticket's words give them to both, which would break rule 8. I chose the
+  move with the lower number. The other takes nothing at that end, on either side, even if they
+  share only one side's stretch.
 
 ## Rules that must always hold
 1. The two blocks of a pair are equal token for token, and at least as long as my minimum.
@@ -20,6 +21,10 @@
 9. As few paired tokens as possible are called moved: the kept pairs are in the same order on both
    sides, and no such set has more tokens.
 10. Every pair is kept exactly once, in the main list or in one move, and nothing else is kept.
+11. With a margin of 0, or none given, a move takes nothing: it spans from its first pair's start to
+    its last pair's end.
+12. The margin never changes which pairs stayed, which pairs make up each move, or the moves'
+    numbers.
 
 ## Other rules
 - `hash` is called once for each token, and `equal` always gets the left token first.
@@ -28,4 +33,6 @@
 - A few collisions or NaNs in ordinary input don't make the time quadratic or worse.
 - A `hash` that disagrees with `equal` isn't noticed, and a collision inside a long run of one token
   may be slow. The owner has accepted both.
+- Giving a format to a record that holds a whole `Tiling` is an error at compile time. The owner has
+  accepted that.
 - An account of half a million shuffled pairs takes about as long as finding them, or less.
