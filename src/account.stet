@@ -13,6 +13,9 @@ pub data Account { moves: List<Move>, steps: List<Step> }
 // A passage that moved, perhaps with edits inside. Its steps are kept, deleted and inserted ones.
 pub data Move { left: Span, right: Span, steps: List<Step> }
 
+// The pairs that make up one move, as positions in a layout's list. `end` is exclusive.
+data Run { start: Size, end: Size }
+
 pub fn of_pairs(pairs: [Pair], left_size: Size, right_size: Size, gap: Int) -> Account {
   proved require board.are_disjoint(pairs)
     and every pair in pairs { pair.fits(left_size, right_size) }
@@ -22,7 +25,8 @@ pub fn of_pairs(pairs: [Pair], left_size: Size, right_size: Size, gap: Int) -> A
   claim is_permutation(steps.kept_in(result.steps) + kept_inside(result.moves), pairs)
 
   ordered = Layout.new(pairs)
-  (kept, moves) = group(ordered, chain.heaviest(ordered), gap)
+  (kept, runs) = group(ordered, chain.heaviest(ordered), gap)
+  moves = runs.map(run => move_of(ordered.pairs[run.start..run.end]))
 
   moved_out = List.filled_by(moves.size, number => Place { span: moves[number].left, number })
   moved_in = places_on_right(moves)
@@ -54,25 +58,22 @@ fn places_on_right(moves: [Move]) -> List<Place> {
   places
 }
 
-// Returns the pairs that stayed, and the moves that the others make up.
-fn group(ordered: Layout, stayed: [Bool], gap: Int) -> (List<Pair>, List<Move>) {
+// Returns the pairs that stayed, and the runs that the others make up.
+fn group(ordered: Layout, stayed: [Bool], gap: Int) -> (List<Pair>, List<Run>) {
   require stayed.size == ordered.pairs.size
   claim result.0 == chain.marked(ordered.pairs, stayed)
-  claim are_made_of(ordered.pairs, result.0, result.1) and lie_apart(result.0, result.1)
-  claim is_permutation(result.0 + kept_inside(result.1), ordered.pairs)
+  claim are_runs(ordered, result.1) and lie_outside(result.0, result.1, ordered.pairs)
+  claim is_permutation(result.0 + pairs_in(result.1, ordered.pairs), ordered.pairs)
 
   spec pairs = ordered.pairs
-  var kept = List<Pair>(), moves = List<Move>(), start = 0
+  var kept = List<Pair>(), runs = List<Run>(), start = 0
   for at, pair in ordered.pairs {
     invariant start == at or (start < at < pairs.size and not stayed[at])
     invariant is_run(ordered, start, min(at + 1, pairs.size))
     invariant kept == chain.marked(pairs, stayed[..at])
-    invariant are_made_of(pairs[..start], kept, moves) and lie_apart(kept, moves)
-    invariant every move in moves {
-      every later in start..pairs.size { move.misses(pairs[later]) }
-    }
-
-    invariant is_permutation(kept + kept_inside(moves), pairs[..start])
+    invariant are_runs(ordered, runs) and lie_outside(kept, runs, pairs[..start])
+    invariant every run in runs { run.end <= start }
+    invariant is_permutation(kept + pairs_in(runs, pairs), pairs[..start])
 
     prove chain.marked(pairs, stayed[..at + 1]) == kept + if stayed[at] { [pair] } else { [] }
     if stayed[at] {
@@ -80,22 +81,16 @@ fn group(ordered: Layout, stayed: [Bool], gap: Int) -> (List<Pair>, List<Move>) 
     } else if joins_next(ordered, stayed, at, gap) {
       continue
     } else {
-      proof run_stands_alone(ordered, start, at + 1)
-      move = move_of(ordered.pairs[start..at + 1])
-      prove every other in 0..pairs.size {
-        if other < start or other > at { move.misses(pairs[other]) }
-      }
-
-      prove every earlier in moves { earlier.misses(pairs[start]) and earlier.misses(pair) }
-      prove kept_inside(moves + [move]) == kept_inside(moves) + pairs[start..at + 1]
+      run = Run { start, end: at + 1 }
+      prove pairs_in(runs + [run], pairs) == pairs_in(runs, pairs) + pairs[start..at + 1]
       prove pairs[..at + 1] == pairs[..start] + pairs[start..at + 1]
-      moves.push(move)
+      runs.push(run)
     }
 
     start = at + 1
   }
 
-  (kept, moves)
+  (kept, runs)
 }
 
 // Says whether the next pair on the left is in the same move as the moved pair at `at`.

@@ -7,6 +7,30 @@ spec fn is_run(ordered: Layout, start: Int, end: Int) -> Bool {
     and every at in start..end { ordered.ranks[at] == ordered.ranks[start] + at - start }
 }
 
+// The runs are in order, and none is empty or overlaps another.
+spec fn are_runs(ordered: Layout, runs: [Run]) -> Bool {
+  every later, run in runs {
+    run.start < run.end
+      and is_run(ordered, run.start, run.end)
+      and every earlier in 0..later { runs[earlier].end <= run.start }
+  }
+}
+
+// Each kept pair is one of the pairs, and is in no run.
+spec fn lie_outside(kept: [Pair], runs: [Run], pairs: [Pair]) -> Bool {
+  every one in kept {
+    any at, pair in pairs {
+      pair == one and every run in runs { at < run.start or run.end <= at }
+    }
+  }
+}
+
+spec fn pairs_in(runs: [Run], pairs: [Pair]) -> [Pair] { runs.flat_map(run => run.part_of(pairs)) }
+
+spec fn Run.part_of(self, pairs: [Pair]) -> [Pair] {
+  if @start <= @end <= pairs.size { pairs[@start..@end] } else { [] }
+}
+
 // No other pair has a rank that's inside a run's.
 proof fn run_stands_alone(ordered: Layout, start: Int, end: Int) {
   require is_run(ordered, start, end), start < end
