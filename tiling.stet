@@ -25,6 +25,9 @@ pub type MinLength = Int where it >= 1
 // The most unmatched tokens that an edit inside a move may span, on each side.
 pub type Gap = Int where it >= 0
 
+// The most unmatched tokens that an edit at a move's end may span, on each side.
+pub type Margin = Int where it >= 0
+
 // The pairs are in the order that they were taken, so the longest is first. The unmatched spans are
 // in order of position, and each is as long as it can be. Only `tile` can make one.
 pub type Tiling {
@@ -130,7 +133,11 @@ pub inline fn Tiling.similarity(self) -> F64 {
 // stayed. If sets tie, the first pair on the left that only one of them has decides for that set.
 // Two of the other pairs are in one move when the second is the next pair after the first on both
 // sides, with at most `gap` tokens between them on each.
-pub fn Tiling.account(self, gap: Gap) -> Account {
+//
+// A move takes the whole stretch of unmatched tokens before its first pair, on both sides, if each
+// side has one of at most `margin` tokens, and likewise after its last pair. It takes nothing at an
+// end where a move with a lower number has taken either stretch.
+pub fn Tiling.account(self, gap: Gap, margin: Margin = 0) -> Account {
   // The steps give every token once and in order, on each side. So do a move's, for its spans.
   claim result.reads_all(@left_size(), @right_size())
   claim result.lists_each_move()
@@ -148,7 +155,7 @@ pub fn Tiling.account(self, gap: Gap) -> Account {
   paired = @pairs.sum(pair => pair.size)
   left_size = paired + token_count(@left_unmatched)
   right_size = paired + token_count(@right_unmatched)
-  account.of_pairs(@pairs, left_size, right_size, gap)
+  account.of_pairs(@pairs, left_size, right_size, gap, margin)
 }
 
 inline fn token_count(unmatched: [Span]) -> Int { unmatched.sum(span => span.end - span.start) }

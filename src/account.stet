@@ -1,6 +1,7 @@
 // Says which pairs stayed, groups the others into moves, and lists the steps of both.
 import ./board { Pair }
 import ./chain
+import ./ends { Edit, Taken }
 import ./layout { Layout }
 import ./spans { Span }
 import ./steps { Place, Step, Stretch }
@@ -10,13 +11,20 @@ part proofs/account
 // The moves are in left order. Unmatched tokens inside a move are in its steps, and not in these.
 pub data Account { moves: List<Move>, steps: List<Step> }
 
-// A passage that moved, perhaps with edits inside. Its steps are kept, deleted and inserted ones.
+// A passage that moved, perhaps with edits inside it or at its ends. Its steps are kept, deleted
+// and inserted ones.
 pub data Move { left: Span, right: Span, steps: List<Step> }
 
 // The pairs that make up one move, as positions in a layout's list. `end` is exclusive.
 data Run { start: Size, end: Size }
 
-pub fn of_pairs(pairs: [Pair], left_size: Size, right_size: Size, gap: Int) -> Account {
+pub fn of_pairs(
+  pairs: [Pair],
+  left_size: Size,
+  right_size: Size,
+  gap: Int,
+  margin: Int,
+) -> Account {
   proved require board.are_disjoint(pairs)
     and every pair in pairs { pair.fits(left_size, right_size) }
   claim result.reads_all(left_size, right_size) and result.lists_each_move()
@@ -24,9 +32,9 @@ pub fn of_pairs(pairs: [Pair], left_size: Size, right_size: Size, gap: Int) -> A
   claim chain.wins_ties(steps.kept_in(result.steps), pairs)
   claim is_permutation(steps.kept_in(result.steps) + kept_inside(result.moves), pairs)
 
-  ordered = Layout.new(pairs)
+  ordered = Layout.new(pairs, left_size, right_size)
   (kept, runs) = group(ordered, chain.heaviest(ordered), gap)
-  moves = runs.map(run => move_of(ordered.pairs[run.start..run.end]))
+  moves = moves_of(runs, ordered, margin)
 
   moved_out = List.filled_by(moves.size, number => Place { span: moves[number].left, number })
   moved_in = places_on_right(moves)
@@ -103,17 +111,31 @@ fn joins_next(ordered: Layout, stayed: [Bool], at: Size, gap: Int) -> Bool {
     and next.right - (pair.right + pair.size) <= gap
 }
 
-fn move_of(pairs: [Pair]) -> Move {
+// Builds the moves in order, so a stretch that two could take goes to the one with the lower
+// number.
+fn moves_of(runs: [Run], ordered: Layout, margin: Int) -> List<Move> {
+  var moves = List<Move>(), taken = Taken.new(ordered)
+  moves.reserve_exact(runs.size)
+  for run in runs {
+    before = taken.take_both(run.start, ordered.ranks[run.start], ordered, margin)
+    after = taken.take_both(run.end, ordered.ranks[run.end - 1] + 1, ordered, margin)
+    moves.push(move_of(ordered.pairs[run.start..run.end], before, after))
+  }
+
+  moves
+}
+
+fn move_of(pairs: [Pair], before: Edit, after: Edit) -> Move {
   require not pairs.is_empty()
   proved require chain.is_in_order(pairs) and every pair in pairs { pair.size > 0 }
   claim result.reads_all() and steps.kept_in(result.steps) == pairs
-  claim result.starts_with(pairs[0]) and result.ends_with(pairs[pairs.size - 1])
+  claim result.starts_with(before, pairs[0]) and result.ends_with(pairs[pairs.size - 1], after)
   claim result.left.start < result.left.end and result.right.start < result.right.end
 
   first = pairs[0]
   last = pairs[pairs.size - 1]
-  left = Span { start: first.left, end: last.left + last.size }
-  right = Span { start: first.right, end: last.right + last.size }
+  left = Span { start: first.left - before.left, end: last.left + last.size + after.left }
+  right = Span { start: first.right - before.right, end: last.right + last.size + after.right }
   own_steps =
     steps.list(pairs, Stretch { whole: left, moves: [] }, Stretch { whole: right, moves: [] })
   Move { left, right, steps: own_steps }

@@ -8,7 +8,7 @@ fn stayed(blocks: [(Size, Size)]) -> List<Bool> {
     size: blocks[at].1,
   })
 
-  heaviest(Layout.new(pairs.reversed()))
+  heaviest(Layout.new(pairs.reversed(), left_size: 100 * pairs.size, right_size: 100))
 }
 
 test "pairs that are in the same order all stay" {

@@ -2,9 +2,18 @@
 import ./board { Pair }
 
 // The pairs are in left order, and ranks[at] is how many come before pairs[at] on the right.
-pub type Layout { pub readonly pairs: List<Pair>, pub readonly ranks: List<Size> }
+// by_right[rank] gives that `at` back. The sizes are those of the two sequences.
+pub type Layout {
+  pub readonly pairs: List<Pair>,
+  pub readonly ranks: List<Size>,
+  pub readonly by_right: List<Size>,
+  pub readonly left_size: Size,
+  pub readonly right_size: Size,
+}
   claim @ranks.size == @pairs.size and every rank in @ranks { rank < @pairs.size }
-  claim every pair in @pairs { pair.size > 0 }
+  claim @by_right.size == @pairs.size
+    and every rank, at in @by_right { at < @pairs.size and @ranks[at] == rank }
+  claim every pair in @pairs { pair.fits(@left_size, @right_size) }
   claim every later, pair in @pairs {
     every earlier in 0..later { @pairs[earlier].left + @pairs[earlier].size <= pair.left }
   }
@@ -15,14 +24,16 @@ pub type Layout { pub readonly pairs: List<Pair>, pub readonly ranks: List<Size>
     }
   }
 
-pub fn Layout.new(unordered: [Pair]) -> Layout {
-  proved require board.are_disjoint(unordered) and every pair in unordered { pair.size > 0 }
+pub fn Layout.new(unordered: [Pair], left_size: Size, right_size: Size) -> Layout {
+  proved require board.are_disjoint(unordered)
+    and every pair in unordered { pair.fits(left_size, right_size) }
   claim is_permutation(result.pairs, unordered)
+  claim result.left_size == left_size and result.right_size == right_size
 
   var pairs = copy unordered
   pairs.sort_by_int(pair => pair.left)
 
-  var by_right = List.filled_by(pairs.size, at => at)
+  var by_right: List<Size> = List.filled_by(pairs.size, at => at)
   by_right.sort_by_int(at => pairs[at].right)
 
   var ranks = List<Size>.filled(pairs.size, 0)
@@ -33,5 +44,24 @@ pub fn Layout.new(unordered: [Pair]) -> Layout {
   }
 
   prove every at in 0..pairs.size { ranks[at] < pairs.size and by_right[ranks[at]] == at }
-  Layout { pairs, ranks }
+  Layout { pairs, ranks, by_right, left_size, right_size }
+}
+
+// Returns how many unmatched tokens have exactly `number` pairs before them on the left.
+pub fn Layout.left_stretch(self, number: Size) -> Size {
+  require number <= @pairs.size
+
+  end = if number < @pairs.size { @pairs[number].left } else { @left_size }
+  if number == 0 { return end }
+  previous = @pairs[number - 1]
+  end - (previous.left + previous.size)
+}
+
+pub fn Layout.right_stretch(self, number: Size) -> Size {
+  require number <= @pairs.size
+
+  end = if number < @pairs.size { @pairs[@by_right[number]].right } else { @right_size }
+  if number == 0 { return end }
+  previous = @pairs[@by_right[number - 1]]
+  end - (previous.right + previous.size)
 }

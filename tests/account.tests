@@ -1,6 +1,6 @@
 // Accounts that were worked out by hand.
 import fnv
-import tiling { Account, Gap, Span, Step, Tiling }
+import tiling { Account, Gap, Margin, Span, Step, Tiling }
 
 fn tile_words(left: Str, right: Str) -> Tiling {
   tiling.tile(
@@ -107,4 +107,97 @@ test "where a phrase repeats, the copy that was paired may be called moved" {
 
 test "a negative gap is refused, as a minimum below 1 is" {
   expect Gap.of(-1) is none and Gap.of(0) == 0
+}
+
+test "a negative margin is refused, as a negative gap is" {
+  expect Margin.of(-1) is none and Margin.of(0) == 0
+}
+
+test "a move takes its changed first word" {
+  found = tile_words("x a b p q r s t", "p q r s t y a b")
+  account = found.account(gap: 0, margin: each(1, Int.max_value()))
+  expect moves_of(account) == ["0..3/5..8: deleted 0..1, inserted 5..6, kept 1..3/6..8"]
+  expect steps_of(account) == "out 0..3 #0, kept 3..8/0..5, in 5..8 #0"
+}
+
+test "with no margin, a move takes nothing" {
+  found = tile_words("x a b p q r s t", "p q r s t y a b")
+  account = found.account(gap: 5)
+  expect moves_of(account) == ["1..3/6..8: kept 1..3/6..8"]
+  expect steps_of(account) == "deleted 0..1, out 1..3 #0, kept 3..8/0..5, inserted 5..6, in 6..8 #0"
+  expect found.account(gap: 5, margin: 0) == account
+}
+
+test "a move takes a last word that became two" {
+  account = tile_words("p q r s t a b x", "a b y z p q r s t").account(gap: 0, margin: 2)
+  expect moves_of(account) == ["5..8/0..4: kept 5..7/0..2, deleted 7..8, inserted 2..4"]
+  expect steps_of(account) == "in 0..4 #0, kept 0..5/4..9, out 5..8 #0"
+}
+
+test "an end that's too wide on one side is left on both" {
+  account = tile_words("p q r s t u a b x", "v a b y z p q r s t").account(gap: 9, margin: 1)
+  expect moves_of(account) == ["5..8/0..3: deleted 5..6, inserted 0..1, kept 6..8/1..3"]
+  expect steps_of(account)
+    == "in 0..3 #0, inserted 3..5, kept 0..5/5..10, out 5..8 #0, deleted 8..9"
+}
+
+test "a stretch that only one side has isn't taken" {
+  account = tile_words("a b x p q r s t", "p q r s t a b").account(gap: 0, margin: 3)
+  expect moves_of(account) == ["0..2/5..7: kept 0..2/5..7"]
+  expect steps_of(account) == "out 0..2 #0, deleted 2..3, kept 3..8/0..5, in 5..7 #0"
+}
+
+test "a move with edits at both ends and in the middle" {
+  found = tile_words("u a b x c d w p q r s t", "p q r s t v a b y z c d k")
+  account = found.account(gap: 2, margin: 1)
+  own_steps = "deleted 0..1, inserted 5..6, kept 1..3/6..8, deleted 3..4, inserted 8..10, "
+    + "kept 4..6/10..12, deleted 6..7, inserted 12..13"
+  expect moves_of(account) == ["0..7/5..13: {own_steps}"]
+  expect steps_of(account) == "out 0..7 #0, kept 7..12/0..5, in 5..13 #0"
+}
+
+test "what stayed takes nothing" {
+  account = tile_words("x a b c w", "y a b c z").account(gap: 3, margin: 3)
+  expect moves_of(account) == []
+  expect steps_of(account)
+    == "deleted 0..1, inserted 0..1, kept 1..4/1..4, deleted 4..5, inserted 4..5"
+}
+
+test "an edited opening and ending changed places" {
+  account = tile_words("x a b p q r s t c d u", "c d v p q r s t y a b").account(gap: 0, margin: 1)
+  expect moves_of(account) == [
+    "0..3/8..11: deleted 0..1, inserted 8..9, kept 1..3/9..11",
+    "8..11/0..3: kept 8..10/0..2, deleted 10..11, inserted 2..3",
+  ]
+  expect steps_of(account) == "out 0..3 #0, in 0..3 #1, kept 3..8/3..8, out 8..11 #1, in 8..11 #0"
+}
+
+test "stretches between two moves on both sides go to the lower number, and don't join them" {
+  account = tile_words("a b x c d p q r s t", "p q r s t a b y c d").account(gap: 0, margin: 1)
+  expect moves_of(account)
+    == ["0..3/5..8: kept 0..2/5..7, deleted 2..3, inserted 7..8", "3..5/8..10: kept 3..5/8..10"]
+  expect steps_of(account) == "out 0..3 #0, out 3..5 #1, kept 5..10/0..5, in 5..8 #0, in 8..10 #1"
+}
+
+test "a move that lost its stretch on the left leaves the one on the right" {
+  account = tile_words("a b x c d p q r s t", "p q r s t z c d a b y").account(gap: 0, margin: 1)
+  expect moves_of(account)
+    == ["0..3/8..11: kept 0..2/8..10, deleted 2..3, inserted 10..11", "3..5/6..8: kept 3..5/6..8"]
+  expect steps_of(account)
+    == "out 0..3 #0, out 3..5 #1, kept 5..10/0..5, inserted 5..6, in 6..8 #1, in 8..11 #0"
+}
+
+test "the lower number wins on the right too, where it may come second" {
+  account = tile_words("x a b c d z p q r s t", "p q r s t c d y a b").account(gap: 0, margin: 1)
+  expect moves_of(account)
+    == ["0..3/7..10: deleted 0..1, inserted 7..8, kept 1..3/8..10", "3..5/5..7: kept 3..5/5..7"]
+  expect steps_of(account)
+    == "out 0..3 #0, out 3..5 #1, deleted 5..6, kept 6..11/0..5, in 5..7 #1, in 7..10 #0"
+}
+
+test "a move that can't take a stretch leaves it for the next" {
+  account = tile_words("a b x c d p q r s t", "p q r s t y c d a b").account(gap: 0, margin: 1)
+  expect moves_of(account)
+    == ["0..2/8..10: kept 0..2/8..10", "2..5/5..8: deleted 2..3, inserted 5..6, kept 3..5/6..8"]
+  expect steps_of(account) == "out 0..2 #0, out 2..5 #1, kept 5..10/0..5, in 5..8 #1, in 8..10 #0"
 }

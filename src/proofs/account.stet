@@ -54,8 +54,7 @@ spec fn are_made_of(pairs: [Pair], kept: [Pair], moves: [Move]) -> Bool {
     move.reads_all()
       and move.left.start < move.left.end
       and move.right.start < move.right.end
-      and (any pair in pairs { move.starts_with(pair) })
-      and (any pair in pairs { move.ends_with(pair) })
+      and (any pair in pairs { not move.misses(pair) })
   }
 }
 
@@ -77,10 +76,11 @@ spec fn Move.misses(self, pair: Pair) -> Bool {
     and (@right.end <= pair.right or pair.right + pair.size <= @right.start)
 }
 
-spec fn Move.starts_with(self, pair: Pair) -> Bool {
-  @left.start == pair.left and @right.start == pair.right
+spec fn Move.starts_with(self, before: Edit, pair: Pair) -> Bool {
+  @left.start + before.left == pair.left and @right.start + before.right == pair.right
 }
 
-spec fn Move.ends_with(self, pair: Pair) -> Bool {
-  @left.end == pair.left + pair.size and @right.end == pair.right + pair.size
+spec fn Move.ends_with(self, pair: Pair, after: Edit) -> Bool {
+  @left.end == pair.left + pair.size + after.left
+    and @right.end == pair.right + pair.size + after.right
 }
