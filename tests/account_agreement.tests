@@ -11,7 +11,10 @@ type SmallMinimum = Int where 1 <= it <= 3
 fn agrees(left: [Int], right: [Int], min_length: MinLength) -> Bool {
   found = tiling.tile(left, right, min_length, (a, b) => a == b, token => u64.wrap(token))
   [0, 1, 2, 100].all(gap => {
-    found.account(gap) == account_model.account(found.pairs, left.size, right.size, gap)
+    found.account(gap) == found.account(gap, margin: 0) and [0, 1, 2, 100].all(margin => {
+      expected = account_model.account(found.pairs, left.size, right.size, gap, margin)
+      found.account(gap, margin) == expected
+    })
   })
 }
 
@@ -34,6 +37,16 @@ test "every order of up to six tokens" {
   for count in 0..=6 {
     left = List.filled_by(2 * count, at => if at % 2 == 0 { at / 2 } else { -1 })
     for right in orders_of(count) { expect agrees(left, right, 1) }
+  }
+}
+
+// Every end of every move has a stretch on both sides, so neighbors compete for all of them.
+test "every order of up to six tokens, with an edit beside each" {
+  for count in 0..=6 {
+    left = [-1] + List.filled_by(count, at => at).flat_map(token => [token, -1])
+    for order in orders_of(count) {
+      expect agrees(left, [-2] + order.flat_map(token => [token, -2]), 1)
+    }
   }
 }
 

@@ -2,7 +2,13 @@
 // has to stay that way.
 import tiling { Account, Move, Pair, Span, Step }
 
-pub fn account(unordered: [Pair], left_size: Int, right_size: Int, gap: Int) -> Account {
+pub fn account(
+  unordered: [Pair],
+  left_size: Int,
+  right_size: Int,
+  gap: Int,
+  margin: Int,
+) -> Account {
   pairs = unordered.sorted_by(pair => pair.left)
   kept = stayed(pairs)
 
@@ -15,15 +21,54 @@ pub fn account(unordered: [Pair], left_size: Int, right_size: Int, gap: Int) -> 
     }
   }
 
-  moves = groups.map(group => {
-    left = Span { start: group[0].left, end: left_of(group[group.size - 1]).end }
-    right = Span { start: group[0].right, end: right_of(group[group.size - 1]).end }
-    Move { left, right, steps: steps(left, right, group, []) }
-  })
-
   whole_left = Span { start: 0, end: left_size }
   whole_right = Span { start: 0, end: right_size }
+  on_left = stretches(left_size, pairs.map(left_of)).filter(span => span.end - span.start <= margin)
+  on_right =
+    stretches(right_size, pairs.map(right_of)).filter(span => span.end - span.start <= margin)
+
+  var moves = List<Move>()
+  for group in groups {
+    var left = Span { start: group[0].left, end: left_of(group[group.size - 1]).end }
+    var right = Span { start: group[0].right, end: right_of(group[group.size - 1]).end }
+
+    // No token may be read twice, so a move can't have what one with a lower number has.
+    free_left = on_left.filter(span => not moves.any(move => has(move.left, span.start)))
+    free_right = on_right.filter(span => not moves.any(move => has(move.right, span.start)))
+
+    if free_left.first_where(span => span.end == left.start) is some(cut)
+        and free_right.first_where(span => span.end == right.start) is some(added) {
+      left.start = cut.start
+      right.start = added.start
+    }
+
+    if free_left.first_where(span => span.start == left.end) is some(cut)
+        and free_right.first_where(span => span.start == right.end) is some(added) {
+      left.end = cut.end
+      right.end = added.end
+    }
+
+    moves.push(Move { left, right, steps: steps(left, right, group, []) })
+  }
+
   Account { moves, steps: steps(whole_left, whole_right, kept, moves) }
+}
+
+fn has(span: Span, at: Int) -> Bool { span.start <= at < span.end }
+
+// Returns each whole stretch of tokens that aren't paired.
+fn stretches(size: Int, paired: [Span]) -> List<Span> {
+  var found = List<Span>()
+  for at in 0..size {
+    if paired.any(span => has(span, at)) { continue }
+    if found.last()?.end == at {
+      found[found.size - 1].end += 1
+    } else {
+      found.push(Span { start: at, end: at + 1 })
+    }
+  }
+
+  found
 }
 
 fn left_of(pair: Pair) -> Span { Span { start: pair.left, end: pair.left + pair.size } }
