@@ -4,6 +4,7 @@ import tiling
 
 const min_length = 5
 const gap = 5
+const margins = [0, 5]
 
 // The hash ignores this bit of a token, as one might ignore case.
 const capital = 1 << 16
@@ -47,12 +48,15 @@ fn time_with(name: Str, left: [Int], right: [Int], minimum: Int, hash: pure fn(I
   start = Clock.monotonic()
   found = tiling.tile(left, right, minimum, (a, b) => a == b, hash)
   tiled = Clock.monotonic()
-  account = found.account(gap)
-  accounted = Clock.monotonic()
 
   score = found.similarity().to_fixed(3)
   Console.print("{name}: {found.pairs.size} pairs, similarity {score}, {(tiled - start).ms()} ms")
-  Console.print("  account: {account.moves.size} moves, {(accounted - tiled).ms()} ms")
+  for margin in margins {
+    asked = Clock.monotonic()
+    account = found.account(gap, margin)
+    took = Clock.monotonic() - asked
+    Console.print("  account with margin {margin}: {account.moves.size} moves, {took.ms()} ms")
+  }
 }
 
 // Words of a large vocabulary, of which a few are very common.

@@ -1,16 +1,19 @@
-// Asks for accounts that are too large for brute force, and for one that has to panic.
+// Asks for accounts that are too large for brute force, and for two that have to panic.
 import random
 import tasks
-import tiling { Span, Tiling }
+import tiling { Margin, Span, Tiling }
 
 data WrongAccount { input: Text }
 data TooSlow { tiling: Duration, account: Duration }
 data NegativeGapAccepted {}
+data NegativeMarginAccepted {}
 
 fn main() {
-  check_shuffled(500_000)
+  check_shuffled(500_000, margin: 0)
+  check_shuffled(500_000, margin: 1)
   check_edited_draft(100_000)
   check_negative_gap()
+  check_negative_margin()
 }
 
 fn tile(left: [Int], right: [Int]) -> Tiling {
@@ -24,7 +27,7 @@ fn phrases(numbers: [Int], separator: Int) -> List<Int> {
   tokens
 }
 
-fn check_shuffled(count: Size) {
+fn check_shuffled(count: Size, margin: Margin) {
   var rng = random.new(1), order = List.filled_by(count, at => at)
   left = phrases(order, -1)
   rng.shuffle(edit order)
@@ -37,14 +40,16 @@ fn check_shuffled(count: Size) {
     start = Clock.monotonic()
     found = tile(left, right)
     tiled = Clock.monotonic()
-    account = found.account(0)
+    account = found.account(0, margin)
     to_account = min(to_account, Clock.monotonic() - tiled)
     to_tile = min(to_tile, tiled - start)
 
     kept = account.steps.count(step => step is :kept(_, _))
+    taken = account.moves.sum(move => move.steps.size - 1)
     if kept != expected_kept
+        or (taken > 0) != (margin > 0)
         or account.moves.size != count - kept
-        or account.steps.size != 4 * count - kept {
+        or account.steps.size != 4 * count - kept - taken {
       fail WrongAccount { input: "shuffled phrases" }
     }
   }
@@ -68,7 +73,8 @@ fn check_edited_draft(phrases_each: Size) {
   order = [6, 0, 2, 3, 1, 5, 7, 4]
   numbers = List.filled_by(order.size * phrases_each, at => at)
   moved = order.flat_map(paragraph => copy numbers[paragraph * phrases_each..][..phrases_each])
-  account = tile(phrases(numbers, -1), phrases(moved, -2)).account(1)
+  found = tile(phrases(numbers, -1), phrases(moved, -2))
+  account = found.account(1)
 
   expected = [(1, 4), (4, 7), (6, 0)].map(((from, to)) => {
     (paragraph_span(from, phrases_each), paragraph_span(to, phrases_each), 3 * phrases_each - 2)
@@ -77,9 +83,22 @@ fn check_edited_draft(phrases_each: Size) {
   if account.moves.map(move => (move.left, move.right, move.steps.size)) != expected {
     fail WrongAccount { input: "an edited draft" }
   }
+
+  // Each move takes a separator at both ends, unless it opens the right and has none before it.
+  widened = expected.map(((left, right, steps)) => {
+    before = if right.start == 0 { 0 } else { 1 }
+    (widen(left, before), widen(right, before), steps + 2 * before + 2)
+  })
+
+  moves = found.account(1, margin: 1).moves
+  if moves.map(move => (move.left, move.right, move.steps.size)) != widened {
+    fail WrongAccount { input: "an edited draft, with a margin" }
+  }
 }
 
-// A paragraph's last separator isn't between two of its pairs, so it's not in its move.
+fn widen(span: Span, before: Int) -> Span { Span { start: span.start - before, end: span.end + 1 } }
+
+// A paragraph's last separator isn't between two of its pairs, so only a margin takes it.
 fn paragraph_span(position: Int, phrases_each: Size) -> Span {
   Span { start: 3 * phrases_each * position, end: 3 * phrases_each * (position + 1) - 1 }
 }
@@ -89,4 +108,11 @@ fn check_negative_gap() {
   gap = found.pairs.size - 1
   _ = tasks.isolated(() => found.account(gap)) catch tasks.StopReport(_) { return }
   fail NegativeGapAccepted {}
+}
+
+fn check_negative_margin() {
+  found = tile([], [])
+  margin = found.pairs.size - 1
+  _ = tasks.isolated(() => found.account(0, margin)) catch tasks.StopReport(_) { return }
+  fail NegativeMarginAccepted {}
 }
