@@ -42,7 +42,7 @@ to the run that starts first in `left`, and then to the one that starts first in
 | `pairs` | A `Pair { left, right, size }` for each shared passage, moved or not, in the order taken, so longest first. `left` and `right` are where it starts, counting tokens from 0. |
 | `left_unmatched`, `right_unmatched` | A `Span { start, end }` for each stretch of unpaired tokens, in order. `end` is exclusive. |
 | `similarity()` | The share of both sides' tokens that are paired, from 0 to 1. Two empty sequences score 1. |
-| `account(gap)` | What moved, what stayed and what was edited, as described below. |
+| `account(gap, margin)` | What moved, what stayed and what was edited, as described below. `margin` is 0 if you leave it out. |
 
 You can read and compare a result, but not build or alter one. To write one as JSON or bytes, put
 its three fields in a record of your own.
@@ -84,7 +84,7 @@ move 0 out of 3..6
 - **`moves`** has a `Move { left, right, steps }` for each passage that moved, in left order, and a
   move's number is its index. Two moved pairs are in one move when the second is the next pair after
   the first on both sides, with at most `gap` tokens between them on each. A move spans from its
-  first pair's start to its last pair's end.
+  first pair's start to its last pair's end, plus any ends that a margin lets it take.
 - **`steps`** is in reading order. Before, between and after the kept steps, the deleted and
   moved-out ones come first, in left order, and then the inserted and moved-in ones, in right order.
   No step is empty, and deleted and inserted spans are as long as they can be.
@@ -94,6 +94,27 @@ move 0 out of 3..6
   Asking doesn't change the pairs, so you can ask again with another gap.
 - **Where a phrase repeats, `tile`'s tie rule picks the copy, so it may be called moved although
   another copy stood in place.** From `p q r x a b` to `a b p q r y a b`, `a b` moves to the front.
+
+### Let a move take its edited ends
+If you move a passage and change its first word, the move starts at the second word, and the old and
+new words show far apart. A `margin` is the most unmatched tokens that an edit at a move's end may
+span on each side. From `x a b p q r s t` to `p q r s t y a b`:
+
+| | `account(gap: 0)` | `account(gap: 0, margin: 1)` |
+|-|-|-|
+| Steps | deleted `x`, moved out `a b`, kept `p q r s t`, inserted `y`, moved in `a b` | moved out `x a b`, kept `p q r s t`, moved in `y a b` |
+| The move's own steps | kept `a b` | deleted `x`, inserted `y`, kept `a b` |
+
+- **It's a guess, since a short edit beside a move may really belong to the text that stayed.**
+- A move looks at the whole stretch of unmatched tokens just before its first pair, on the left and
+  on the right. If both sides have one, and neither is longer than `margin`, it takes both.
+  Otherwise it takes nothing at that end. The same goes, separately, after its last pair.
+- Its spans, and its moved-out and moved-in steps, grow to include what it takes. Those tokens are
+  deleted and inserted in its own `steps`, and not in the main list.
+- **If two moves could take the same stretch, the one with the lower number does.** The other then
+  takes nothing at that end, on either side.
+- The margin never changes which pairs stayed, which pairs make up each move, or the moves' numbers.
+- `margin` is at least 0, and passing less panics. `tiling.Margin.of(n)` checks a number from outside.
 
 ## Speed
 Rolling hashes and a binary search on the length make typical inputs take close to linear time.
@@ -115,7 +136,8 @@ tokens, and 100,000 copies of one token, with a collision in the middle, take 10
 hash isn't keyed, so input that's built to collide can be slow too.
 
 An account's time depends only on the number of pairs, as n log n. For half a million shuffled
-pairs, it takes about half as long as finding them.
+pairs, it takes about half as long as finding them, or about as long if a margin has most moves
+take an end.
 
 ## What's proved
 The claims are on `Tiling`, `tile` and `account` in tiling.stet, and in proved.stet.
