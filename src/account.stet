@@ -4,7 +4,7 @@ import ./chain
 import ./ends { Edit, Taken }
 import ./layout { Layout }
 import ./spans { Span }
-import ./steps { Place, Step, Stretch }
+import ./steps { Place, Side, Step, Stretch }
 
 part proofs/account
 
@@ -35,6 +35,8 @@ pub fn of_pairs(
   ordered = Layout.new(pairs, left_size, right_size)
   (kept, runs) = group(ordered, chain.heaviest(ordered), gap)
   moves = moves_of(runs, ordered, margin)
+  proof moves_lie_apart(:left, moves, runs, kept, ordered, margin)
+  proof moves_lie_apart(:right, moves, runs, kept, ordered, margin)
 
   moved_out = List.filled_by(moves.size, number => Place { span: moves[number].left, number })
   moved_in = places_on_right(moves)
@@ -114,9 +116,23 @@ fn joins_next(ordered: Layout, stayed: [Bool], at: Size, gap: Int) -> Bool {
 // Builds the moves in order, so a stretch that two could take goes to the one with the lower
 // number.
 fn moves_of(runs: [Run], ordered: Layout, margin: Int) -> List<Move> {
+  proved require are_runs(ordered, runs)
+  claim result.size == runs.size and are_built(result, runs, ordered, margin)
+  claim keep_their_runs(result, runs, ordered.pairs)
+  claim kept_inside(result) == pairs_in(runs, ordered.pairs)
+
   var moves = List<Move>(), taken = Taken.new(ordered)
   moves.reserve_exact(runs.size)
-  for run in runs {
+  proof layout.alternate(ordered, :left)
+  proof layout.alternate(ordered, :right)
+  for number, run in runs {
+    invariant moves.size == number and are_built(moves, runs, ordered, margin)
+    invariant keep_their_runs(moves, runs, ordered.pairs)
+    invariant kept_inside(moves) == pairs_in(runs[..number], ordered.pairs)
+    invariant are_marked(taken.left, :left, moves, runs, ordered)
+    invariant are_marked(taken.right, :right, moves, runs, ordered)
+
+    proof run_stands_alone(run, :right, ordered)
     before = taken.take_both(run.start, ordered.ranks[run.start], ordered, margin)
     after = taken.take_both(run.end, ordered.ranks[run.end - 1] + 1, ordered, margin)
     moves.push(move_of(ordered.pairs[run.start..run.end], before, after))
@@ -172,4 +188,8 @@ pub spec fn Account.lists_each_move(self) -> Bool {
 
 pub spec fn kept_inside(moves: [Move]) -> [Pair] {
   moves.flat_map(move => steps.kept_in(move.steps))
+}
+
+spec fn Move.span(self, side: Side) -> Span {
+  if side == :left { @left } else { @right }
 }

@@ -1,5 +1,8 @@
 // Puts the pairs in order of position.
 import ./board { Pair }
+import ./steps { Side }
+
+part proofs/layout
 
 // The pairs are in left order, and ranks[at] is how many come before pairs[at] on the right.
 // by_right[rank] gives that `at` back. The sizes are those of the two sequences.
@@ -13,6 +16,7 @@ pub type Layout {
   claim @ranks.size == @pairs.size and every rank in @ranks { rank < @pairs.size }
   claim @by_right.size == @pairs.size
     and every rank, at in @by_right { at < @pairs.size and @ranks[at] == rank }
+  claim every at, rank in @ranks { @by_right[rank] == at }
   claim every pair in @pairs { pair.fits(@left_size, @right_size) }
   claim every later, pair in @pairs {
     every earlier in 0..later { @pairs[earlier].left + @pairs[earlier].size <= pair.left }
@@ -50,6 +54,7 @@ pub fn Layout.new(unordered: [Pair], left_size: Size, right_size: Size) -> Layou
 // Returns how many unmatched tokens have exactly `number` pairs before them on the left.
 pub fn Layout.left_stretch(self, number: Size) -> Size {
   require number <= @pairs.size
+  claim result == @stretch_end(:left, number) - @stretch_start(:left, number)
 
   end = if number < @pairs.size { @pairs[number].left } else { @left_size }
   if number == 0 { return end }
@@ -59,9 +64,33 @@ pub fn Layout.left_stretch(self, number: Size) -> Size {
 
 pub fn Layout.right_stretch(self, number: Size) -> Size {
   require number <= @pairs.size
+  claim result == @stretch_end(:right, number) - @stretch_start(:right, number)
 
   end = if number < @pairs.size { @pairs[@by_right[number]].right } else { @right_size }
   if number == 0 { return end }
   previous = @pairs[@by_right[number - 1]]
   end - (previous.right + previous.size)
+}
+
+// The claims are written in terms of these definitions.
+
+// On each side, stretch number n lies just before the pair whose rank is n. It may be empty.
+pub spec fn Layout.stretch_start(self, side: Side, number: Int) -> Int {
+  if @pair_ranked(side, number - 1) is some(pair) { side.end_of(pair) } else { 0 }
+}
+
+pub spec fn Layout.stretch_end(self, side: Side, number: Int) -> Int {
+  if @pair_ranked(side, number) is some(pair) { side.start_of(pair) } else { @size_of(side) }
+}
+
+spec fn Layout.pair_ranked(self, side: Side, rank: Int) -> Pair? {
+  @pairs.get(if side == :left { rank } else { try @by_right.get(rank) })
+}
+
+pub spec fn Layout.rank(self, side: Side, at: Int) -> Int {
+  if side == :right and 0 <= at < @ranks.size { @ranks[at] } else { at }
+}
+
+pub spec fn Layout.size_of(self, side: Side) -> Int {
+  if side == :left { @left_size } else { @right_size }
 }

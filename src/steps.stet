@@ -117,6 +117,12 @@ table Side.moved(self, place: Place) -> Step {
 
 // The claims are written in terms of these definitions.
 
+pub spec fn Side.start_of(self, pair: Pair) -> Int {
+  if self == :left { pair.left } else { pair.right }
+}
+
+pub spec fn Side.end_of(self, pair: Pair) -> Int { @start_of(pair) + pair.size }
+
 // The steps' spans on that side, read in order, give every token of `whole` once and in order.
 pub spec fn read_all_of(steps: [Step], side: Side, whole: Span) -> Bool {
   tokens_in(steps, side) == range_list(whole.start, whole.end)
@@ -182,7 +188,7 @@ pub spec fn Stretch.is_valid(self) -> Bool {
 // The pairs are inside the stretch too, and overlap no move.
 pub spec fn Stretch.has_room_for(self, kept: [Pair], side: Side) -> Bool {
   @is_valid() and every pair in kept {
-    start = if side == :left { pair.left } else { pair.right }
+    start = side.start_of(pair)
     @whole.start <= start < start + pair.size <= @whole.end and every place in @moves {
       place.span.end <= start or start + pair.size <= place.span.start
     }

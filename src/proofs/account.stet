@@ -31,49 +31,171 @@ spec fn Run.part_of(self, pairs: [Pair]) -> [Pair] {
   if @start <= @end <= pairs.size { pairs[@start..@end] } else { [] }
 }
 
+// The numbers of the stretches just before and just after the run.
+spec fn Run.before(self, side: Side, ordered: Layout) -> Int { ordered.rank(side, @start) }
+
+spec fn Run.after(self, side: Side, ordered: Layout) -> Int {
+  @before(side, ordered) + @end - @start
+}
+
 // No other pair has a rank that's inside a run's.
-proof fn run_stands_alone(ordered: Layout, start: Int, end: Int) {
-  require is_run(ordered, start, end), start < end
-  claim chain.is_in_order(ordered.pairs[start..end])
-  claim every at, other in ordered.pairs {
-    if at < start or at >= end {
-      other.right + other.size <= ordered.pairs[start].right
-        or ordered.pairs[end - 1].right + ordered.pairs[end - 1].size <= other.right
+proof fn run_stands_alone(run: Run, side: Side, ordered: Layout) {
+  require is_run(ordered, run.start, run.end), run.start < run.end
+  claim chain.is_in_order(ordered.pairs[run.start..run.end])
+  claim every at in 0..ordered.pairs.size {
+    if run.before(side, ordered) <= ordered.rank(side, at) < run.after(side, ordered) {
+      run.start <= at < run.end
+    }
+  } by {
+    rank = ordered.rank(side, at)
+    prove ordered.rank(side, run.start + rank - run.before(side, ordered)) == rank
+  }
+}
+
+// One of the first `count` moves reaches into that stretch from one of its ends.
+spec fn is_taken(
+  side: Side,
+  stretch: Int,
+  count: Int,
+  moves: [Move],
+  runs: [Run],
+  ordered: Layout,
+) -> Bool {
+  any number in 0..min(count, min(moves.size, runs.size)) {
+    span = moves[number].span(side)
+    (runs[number].before(side, ordered) == stretch
+        and span.start < ordered.stretch_end(side, stretch))
+      or (runs[number].after(side, ordered) == stretch
+        and span.end > ordered.stretch_start(side, stretch))
+  }
+}
+
+spec fn are_marked(marks: [Bool], side: Side, moves: [Move], runs: [Run], ordered: Layout) -> Bool {
+  marks.size == ordered.pairs.size + 1 and every stretch, mark in marks {
+    mark == is_taken(side, stretch, moves.size, moves, runs, ordered)
+  }
+}
+
+spec fn suits(
+  side: Side,
+  stretch: Int,
+  number: Int,
+  moves: [Move],
+  runs: [Run],
+  ordered: Layout,
+  margin: Int,
+) -> Bool {
+  0 < ordered.stretch_end(side, stretch) - ordered.stretch_start(side, stretch) <= margin
+    and not is_taken(side, stretch, number, moves, runs, ordered)
+}
+
+// The move keeps its run's pairs, and has taken each end where both sides' stretches suit it.
+spec fn is_built(number: Int, moves: [Move], runs: [Run], ordered: Layout, margin: Int) -> Bool {
+  move = moves.get(number) else return false
+  run = runs.get(number) else return false
+  takes_before = suits(:left, run.before(:left, ordered), number, moves, runs, ordered, margin)
+    and suits(:right, run.before(:right, ordered), number, moves, runs, ordered, margin)
+  takes_after = suits(:left, run.after(:left, ordered), number, moves, runs, ordered, margin)
+    and suits(:right, run.after(:right, ordered), number, moves, runs, ordered, margin)
+  move.covers(:left, run, takes_before, takes_after, ordered)
+    and move.covers(:right, run, takes_before, takes_after, ordered)
+}
+
+spec fn Move.covers(
+  self,
+  side: Side,
+  run: Run,
+  takes_before: Bool,
+  takes_after: Bool,
+  ordered: Layout,
+) -> Bool {
+  before = run.before(side, ordered)
+  after = run.after(side, ordered)
+  start = if takes_before {
+    ordered.stretch_start(side, before)
+  } else {
+    ordered.stretch_end(side, before)
+  }
+
+  end = if takes_after {
+    ordered.stretch_end(side, after)
+  } else {
+    ordered.stretch_start(side, after)
+  }
+
+  @span(side).start == start and @span(side).end == end
+}
+
+spec fn are_built(moves: [Move], runs: [Run], ordered: Layout, margin: Int) -> Bool {
+  moves.size <= runs.size
+    and every number in 0..moves.size { is_built(number, moves, runs, ordered, margin) }
+}
+
+spec fn keep_their_runs(moves: [Move], runs: [Run], pairs: [Pair]) -> Bool {
+  moves.size <= runs.size and every number, move in moves {
+    move.reads_all() and steps.kept_in(move.steps) == runs[number].part_of(pairs)
+  }
+}
+
+proof fn runs_lie_apart(side: Side, runs: [Run], ordered: Layout) {
+  require are_runs(ordered, runs)
+  claim every run in runs {
+    0 <= run.before(side, ordered) < run.after(side, ordered) <= ordered.pairs.size
+      and run.after(side, ordered) == ordered.rank(side, run.end - 1) + 1
+  } by {
+    prove run.after(side, ordered) == ordered.rank(side, run.end - 1) + 1
+  }
+
+  claim every later, run in runs {
+    every earlier in 0..later {
+      runs[earlier].after(side, ordered) <= run.before(side, ordered)
+        or run.after(side, ordered) <= runs[earlier].before(side, ordered)
+    }
+  } by {
+    run_stands_alone(run, side, ordered)
+    run_stands_alone(runs[earlier], side, ordered)
+  }
+}
+
+proof fn moves_lie_apart(
+  side: Side,
+  moves: [Move],
+  runs: [Run],
+  kept: [Pair],
+  ordered: Layout,
+  margin: Int,
+) {
+  require are_runs(ordered, runs),
+    lie_outside(kept, runs, ordered.pairs),
+    are_built(moves, runs, ordered, margin)
+  claim every move in moves {
+    move.span(side).start < move.span(side).end <= ordered.size_of(side)
+  }
+
+  claim every later, move in moves {
+    every earlier in 0..later {
+      moves[earlier].span(side).end <= move.span(side).start
+        or (side == :right and move.span(side).end <= moves[earlier].span(side).start)
     }
   }
 
-  prove every at, rank in ordered.ranks {
-    if ordered.ranks[start] <= rank <= ordered.ranks[end - 1] { start <= at < end }
-  } by {
-    prove ordered.ranks[start + rank - ordered.ranks[start]] == rank
+  claim every move in moves {
+    every pair in kept {
+      move.span(side).end <= side.start_of(pair) or side.end_of(pair) <= move.span(side).start
+    }
   }
-}
 
-spec fn are_made_of(pairs: [Pair], kept: [Pair], moves: [Move]) -> Bool {
-  (every pair in kept { pairs.has(pair) }) and every move in moves {
-    move.reads_all()
-      and move.left.start < move.left.end
-      and move.right.start < move.right.end
-      and (any pair in pairs { not move.misses(pair) })
-  }
-}
-
-spec fn lie_apart(kept: [Pair], moves: [Move]) -> Bool {
-  (every move in moves {
-    every pair in kept { move.misses(pair) }
-  })
-    and every later, move in moves {
-      every earlier in 0..later {
-        moves[earlier].left.end <= move.left.start and are_apart(moves[earlier].right, move.right)
+  layout.alternate(ordered, side)
+  runs_lie_apart(side, runs, ordered)
+  prove every number, move in moves {
+    every at, pair in ordered.pairs {
+      if at < runs[number].start or runs[number].end <= at {
+        move.span(side).end <= side.start_of(pair) or side.end_of(pair) <= move.span(side).start
       }
     }
-}
-
-spec fn are_apart(a: Span, b: Span) -> Bool { a.end <= b.start or b.end <= a.start }
-
-spec fn Move.misses(self, pair: Pair) -> Bool {
-  (@left.end <= pair.left or pair.left + pair.size <= @left.start)
-    and (@right.end <= pair.right or pair.right + pair.size <= @right.start)
+  } by {
+    run_stands_alone(runs[number], side, ordered)
+  }
 }
 
 spec fn Move.starts_with(self, before: Edit, pair: Pair) -> Bool {
