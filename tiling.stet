@@ -149,6 +149,12 @@ pub fn Tiling.account(self, gap: Gap, margin: Margin = 0) -> Account {
   // Every pair is kept once, in the main list or in a move, and nothing else is kept.
   claim is_permutation(steps.kept_in(result.steps) + account.kept_inside(result.moves), @pairs)
 
+  // A move spans its pairs and just what the rule for margins gives it, which at 0 is nothing.
+  claim result.obeys_margin(margin, @pairs, @left_size(), @right_size())
+  claim if margin == 0 {
+    every move in result.moves { move.takes_nothing() }
+  }
+
   claim never panics
   claim terminates
 

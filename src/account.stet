@@ -6,7 +6,7 @@ import ./layout { Layout }
 import ./spans { Span }
 import ./steps { Place, Side, Step, Stretch }
 
-part proofs/account
+part proofs/account, proofs/margin
 
 // The moves are in left order. Unmatched tokens inside a move are in its steps, and not in these.
 pub data Account { moves: List<Move>, steps: List<Step> }
@@ -31,12 +31,14 @@ pub fn of_pairs(
   claim chain.is_heaviest(steps.kept_in(result.steps), pairs)
   claim chain.wins_ties(steps.kept_in(result.steps), pairs)
   claim is_permutation(steps.kept_in(result.steps) + kept_inside(result.moves), pairs)
+  claim result.obeys_margin(margin, pairs, left_size, right_size)
 
   ordered = Layout.new(pairs, left_size, right_size)
   (kept, runs) = group(ordered, chain.heaviest(ordered), gap)
   moves = moves_of(runs, ordered, margin)
   proof moves_lie_apart(:left, moves, runs, kept, ordered, margin)
   proof moves_lie_apart(:right, moves, runs, kept, ordered, margin)
+  proof margin_is_obeyed(moves, runs, pairs, ordered, margin)
 
   moved_out = List.filled_by(moves.size, number => Place { span: moves[number].left, number })
   moved_in = places_on_right(moves)
@@ -188,6 +190,87 @@ pub spec fn Account.lists_each_move(self) -> Bool {
 
 pub spec fn kept_inside(moves: [Move]) -> [Pair] {
   moves.flat_map(move => steps.kept_in(move.steps))
+}
+
+pub spec fn Account.obeys_margin(
+  self,
+  margin: Int,
+  pairs: [Pair],
+  left_size: Int,
+  right_size: Int,
+) -> Bool {
+  every number in 0..@moves.size {
+    every end: End {
+      edge_at(end, :left, number, @moves, pairs, left_size) is some(left)
+        and edge_at(end, :right, number, @moves, pairs, right_size) is some(right)
+        and took_both_or_nothing(left, right, margin)
+    }
+  }
+}
+
+spec type End = before | after
+
+// At one end of a move, on one side: the size of the whole stretch of unmatched tokens beside its
+// pairs, whether the moves with lower numbers left that alone, and how many tokens this move took.
+spec data Edge { stretch: Int, is_free: Bool, taken: Int }
+
+// The move took both stretches if it could, and otherwise nothing.
+spec fn took_both_or_nothing(left: Edge, right: Edge, margin: Int) -> Bool {
+  if 0 < left.stretch <= margin and 0 < right.stretch <= margin and left.is_free and right.is_free {
+    left.taken == left.stretch and right.taken == right.stretch
+  } else {
+    left.taken == 0 and right.taken == 0
+  }
+}
+
+spec fn edge_at(
+  end: End,
+  side: Side,
+  number: Int,
+  moves: [Move],
+  pairs: [Pair],
+  size: Int,
+) -> Edge? {
+  move = try moves.get(number)
+  kept = steps.kept_in(move.steps)
+  beside = if end == :before {
+    side.start_of(try kept.first()) - 1
+  } else {
+    side.end_of(try kept.last())
+  }
+
+  Edge {
+    stretch: unmatched_from(beside, end, side, pairs, size),
+    is_free: every earlier in 0..number {
+      not (moves[earlier].span(side).start <= beside < moves[earlier].span(side).end)
+    },
+    taken: if end == :before {
+      beside + 1 - move.span(side).start
+    } else {
+      move.span(side).end - beside
+    },
+  }
+}
+
+// Counts the tokens from `at`, backward or forward, until one is paired or the sequence ends.
+spec fn unmatched_from(at: Int, toward: End, side: Side, pairs: [Pair], size: Int) -> Int {
+  decreases if toward == :before { at + 1 } else { size - at }
+
+  if not (0 <= at < size) or is_paired(at, side, pairs) { return 0 }
+  1 + unmatched_from(if toward == :before { at - 1 } else { at + 1 }, toward, side, pairs, size)
+}
+
+spec fn is_paired(at: Int, side: Side, pairs: [Pair]) -> Bool {
+  any pair in pairs { side.start_of(pair) <= at < side.end_of(pair) }
+}
+
+// The move spans from its first pair's start to its last pair's end.
+pub spec fn Move.takes_nothing(self) -> Bool {
+  kept = steps.kept_in(@steps)
+  kept.size > 0 and every side: Side {
+    @span(side).start == side.start_of(kept[0])
+      and @span(side).end == side.end_of(kept[kept.size - 1])
+  }
 }
 
 spec fn Move.span(self, side: Side) -> Span {
