@@ -1,7 +1,8 @@
 // Rules that take more than one call to state, or are about how tile calls equal and hash.
 import ./src/greedy
 import ./src/spans
-import ./tiling { MinLength, Tiling, is_valid_hash, tile }
+import ./src/steps
+import ./tiling { Gap, Margin, MinLength, Tiling, is_valid_hash, tile }
 
 // Any two hashes give the same answer, however often they collide.
 pub fn hash_changes_no_answer<T>(
@@ -27,6 +28,22 @@ pub fn hash_changes_no_answer<T>(
   }
 
   one == other
+}
+
+// With any two margins, the same pairs stay, and the move with each number has the same pairs.
+pub proof fn margin_changes_no_pairs(
+  found: Tiling,
+  gap: Gap,
+  one_margin: Margin,
+  other_margin: Margin,
+) {
+  spec one = found.account(gap, one_margin)
+  spec other = found.account(gap, other_margin)
+
+  claim steps.kept_in(one.steps) == steps.kept_in(other.steps)
+  claim one.moves.size == other.moves.size and every number, move in one.moves {
+    steps.kept_in(move.steps) == steps.kept_in(other.moves[number].steps)
+  }
 }
 
 pub data Scored { found: Tiling, score: F64 }

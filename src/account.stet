@@ -33,6 +33,12 @@ pub fn of_pairs(
   claim is_permutation(steps.kept_in(result.steps) + kept_inside(result.moves), pairs)
   claim result.obeys_margin(margin, pairs, left_size, right_size)
 
+  // Where each pair goes is decided by calls that don't get the margin.
+  spec laid_out = Layout.new(pairs, left_size, right_size)
+  spec grouped = group(laid_out, chain.heaviest(laid_out), gap)
+  claim steps.kept_in(result.steps) == grouped.0 and result.moves.size == grouped.1.size
+  claim keep_their_runs(result.moves, grouped.1, laid_out.pairs)
+
   ordered = Layout.new(pairs, left_size, right_size)
   (kept, runs) = group(ordered, chain.heaviest(ordered), gap)
   moves = moves_of(runs, ordered, margin)
