@@ -161,7 +161,7 @@ If equal tokens have the same hash, then also:
   (src/greedy.stet), so it's the one that brute force finds.
 - Collisions change no answer: any two such hashes give the same pairs and the same unmatched spans.
 
-For the account of any result, with any gap:
+For the account of any result, with any gap and margin:
 - The steps' left spans, read in order, give every left token once and in order, and likewise on the
   right. A move's own steps do the same for its two spans. No step is empty.
 - The pairs that are kept in the main list are in the same order on both sides, and no such set has
@@ -169,18 +169,21 @@ For the account of any result, with any gap:
 - Every pair is kept exactly once, in the main list or in one move, and nothing else is kept.
 - The moves are numbered in left order. Each has one moved-out step and one moved-in step, with its
   whole span on that side.
+- At each end, a move takes both sides' whole stretches if each has from 1 to `margin` tokens and no
+  move with a lower number has either. Otherwise it takes nothing there. So with a margin of 0, it
+  starts and ends with a pair.
+- With any two margins, the same pairs stay, and the move with each number has the same pairs.
 - `account` doesn't panic or loop forever.
 
-The rest is only tested: which pairs join in a move, that a move starts and ends with a pair, that
-the left's steps come before the right's, and that deleted and inserted spans are as long as they
-can be.
+The rest is only tested: which pairs join in a move, that the left's steps come before the right's,
+and that deleted and inserted spans are as long as they can be.
 
 ### Where the proofs stop
 - They're for tokens of type Int, which stands in for the others, since `tile` only passes tokens
   to `equal` and `hash`.
-- They assume that `equal` and `hash` return, that `min_length` is at least 1 and `gap` at least 0,
-  that memory doesn't run out, and that Stet's standard library meets its own claims, of which some
-  are assumed and not proved.
+- They assume that `equal` and `hash` return, that `min_length` is at least 1, that `gap` and
+  `margin` are at least 0, that memory doesn't run out, and that Stet's standard library meets its
+  own claims, of which some are assumed and not proved.
 - Nothing checks that your `hash` agrees with your `equal`.
 - They set no limit on time or memory. Those are only measured, by bench/main.stet, and time is
   tested by test/collisions.stet and test/large_account.stet.
@@ -198,6 +201,7 @@ The build still checks some indexes and sums at run time.
   change no answer and take under 5 s (test/collisions.stet).
 - Bytes, words, floats and tokens that can't be copied are tried in tests/examples.tests.
 - Accounts are compared with brute force, which tries every set of pairs, for every order of up to
-  six pairs and for generated inputs (tests/account_agreement.tests). test/large_account.stet checks
-  the moves of a draft of 800,000 pairs, and the time for half a million shuffled ones.
+  six pairs and for generated inputs, with several gaps and margins (tests/account_agreement.tests).
+  test/large_account.stet checks the moves of a draft of 800,000 pairs, and the time for half a
+  million shuffled ones, with a margin and without.
 - Another project can read and compare a result, and can't build or alter one (test/read_only.sh).
