@@ -40,10 +40,13 @@ pub fn list(kept: [Pair], left: Stretch, right: Stretch) -> List<Step> {
     // Each side has been read up to its cursor, and no further.
     invariant on_left.side == :left and on_left.has_read(steps, left)
     invariant on_right.side == :right and on_right.has_read(steps, right)
+
+    // The pairs that are still to come lie ahead of both cursors.
     invariant every later in turn..kept.size {
       on_left.at <= kept[later].left and on_right.at <= kept[later].right
     }
 
+    // Each of the others has its kept step.
     invariant kept_in(steps) == kept[..turn] and are_well_formed(steps)
 
     on_left.read_to(pair.left, left, edit steps)

@@ -142,8 +142,6 @@ proof fn runs_lie_apart(side: Side, runs: [Run], ordered: Layout) {
   claim every run in runs {
     0 <= run.before(side, ordered) < run.after(side, ordered) <= ordered.pairs.size
       and run.after(side, ordered) == ordered.rank(side, run.end - 1) + 1
-  } by {
-    prove run.after(side, ordered) == ordered.rank(side, run.end - 1) + 1
   }
 
   claim every later, run in runs {

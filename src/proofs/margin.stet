@@ -54,9 +54,6 @@ proof fn stretch_is_whole(side: Side, stretch: Int, pairs: [Pair], ordered: Layo
   claim every at in low..high { not is_paired(at, side, pairs) }
   claim low == 0 or is_paired(low - 1, side, pairs)
   claim high == ordered.size_of(side) or is_paired(high, side, pairs)
-
-  layout.alternate(ordered, side)
-  prove every pair in ordered.pairs { side.end_of(pair) <= low or high <= side.start_of(pair) }
 }
 
 proof fn counts_all(low: Int, high: Int, toward: End, side: Side, pairs: [Pair], size: Int) {
