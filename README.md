@@ -156,8 +156,8 @@ For any `equal` and `hash`:
 
 If equal tokens have the same hash, then also:
 - Nothing is missed: the unpaired tokens hold no common run that reaches `min_length`.
-- Each pair was the longest match that was left when it was taken, and of those the first on the
-  left, and then the first on the right. Only one list of pairs meets these rules
+- Each pair was the longest match still available when it was taken. A tie went to the one that
+  starts first on the left, and then on the right. Only one list of pairs meets these rules
   (src/greedy.stet), so it's the one that brute force finds.
 - Collisions change no answer: any two such hashes give the same pairs and the same unmatched spans.
 
@@ -165,18 +165,22 @@ For the account of any result, with any gap and margin:
 - The steps' left spans, read in order, give every left token once and in order, and likewise on the
   right. A move's own steps do the same for its two spans. No step is empty.
 - The pairs that are kept in the main list are in the same order on both sides, and no such set has
-  more tokens. If sets tie, it's the one that the rule for ties picks.
+  more tokens. If sets tie, the first pair on the left that only one of them has decides for that
+  set.
 - Every pair is kept exactly once, in the main list or in one move, and nothing else is kept.
 - The moves are numbered in left order. Each has one moved-out step and one moved-in step, with its
   whole span on that side.
-- At each end, a move takes both sides' whole stretches if each has from 1 to `margin` tokens and no
-  move with a lower number has either. Otherwise it takes nothing there. So with a margin of 0, it
-  starts and ends with a pair.
+- At each end, a move takes the unmatched stretch beside it on both sides, or on neither. It takes
+  them exactly when each has from 1 to `margin` tokens and no move with a lower number took either.
+  So with a margin of 0, a move starts and ends with a pair.
 - With any two margins, the same pairs stay, and the move with each number has the same pairs.
 - `account` doesn't panic or loop forever.
 
-The rest is only tested: which pairs join in a move, that the left's steps come before the right's,
-and that deleted and inserted spans are as long as they can be.
+Three rules of an account are only tested:
+- Which pairs join in a move, and so all that `gap` does.
+- Before, between and after the kept steps, deleted and moved-out steps come before inserted and
+  moved-in ones.
+- Deleted and inserted spans are as long as they can be.
 
 ### Where the proofs stop
 - They're for tokens of type Int, which stands in for the others, since `tile` only passes tokens
