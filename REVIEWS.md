@@ -50,3 +50,42 @@ the middle, and 0.2 s without.
   events, a million tokens long, against a copy with 3,000 random events replaced, took 16 s. The
   README's worst case took 14 s here, and its row for "Traces of loops" says 0.2 s. SPEC.md allows
   this, but a profiler's author wouldn't expect it from that table.
+
+## 2027-01-06, a second review, at 2f89cfb
+No new bug. I saw no wrong answer and no panic. The code hasn't changed, so the bug above is still
+open.
+
+### What I tried
+Apart from the benchmark, it all ran in other projects that had added the package.
+- Other kinds of token: tuples, optionals, lists, large arrays, variants, Chars, empty records,
+  records that borrow, and indexes that the closures look up. Also overlapping slices of one list,
+  16 tasks that share a result, and an account written as JSON and read back.
+- JavaScript and Wasm builds. On 5,000 generated texts, with collisions and words outside ASCII,
+  their pairs agreed with a brute force, and their whole answers with each other. In 300 drafts built
+  from known moves, edited at both ends and inside, both found exactly those moves. A million words
+  took 3.8 s in JavaScript and 0.4 s in Wasm.
+- Times on 4.7 MB of real source code, as characters, words and lines, with its blocks shuffled and
+  one half against the other, and as characters with its indents changed. Each took under 3 s.
+- Times on a million tokens, changing the minimum or swapping the sides: an excerpt against the whole,
+  many copies of a document against one, sparse data, and a few collisions outside any loop. Apart
+  from the first case below, only input that's highly repetitive on both sides was slow, as above.
+- The README's two examples print what it says, in a caller's `stet release`. The benchmark's times
+  are close to its table.
+- A caller's own `never panics` claim over `tile`, `account` and `similarity()`, with words as
+  tokens, is proved by `stet prove --thorough`, though a plain `stet prove` gave up on it.
+
+### For the owner to decide
+- **Replacing one word throughout a text takes quadratic time, if the old and new words share a
+  hash.** Take words that are all different, except that every 30th is `user`, and a copy with `User`
+  in those places. Use `==`, the hash `fnv.hash_64(word.lower_ascii())` and a minimum of 1. The pairs
+  were right, but half a million words took 6 s, a million 22 s and two million 178 s. Two million
+  take 0.4 s with `fnv.hash_64(word)`, and 3.4 s with a minimum of 2. In a million tokens of real
+  source code, such a renaming of `self` took 8 s (7 s with a minimum of 2), against 0.2 s. I don't
+  count it as a bug, since the README warns of collisions "everywhere". But only two words of the
+  vocabulary collide, in 2 or 3% of the tokens. Is that one of the "few collisions" that NOTES.md says
+  stay fast?
+- **A caller's library for Python or Rust can't return the package's types.** An `export fn` that
+  returns `found.pairs` fails under `stet build --lib python`, with "Its result has Pair, which isn't
+  pub, or is in a private module". So does one that returns spans or an account, and `--lib rust`
+  refuses pairs too. The same types build for JavaScript, Wasm and C, and copying the pairs into the
+  caller's own record builds for Python. Nothing promises this. Should it work?
