@@ -1,0 +1,56 @@
+// Compares traces of a loop in which a few events differ in a way that the hash doesn't see.
+import tasks
+import tiling
+
+data WrongPairs { case: Text }
+data TooSlow { case: Text }
+
+const limits = tasks.Limits { cpu: :total(10s) }
+
+fn main() {
+  short = trace(4, 50_000)
+  halves = [(0, 0, 100_000), (100_001, 100_001, 99_999)]
+  check("one on the right", short, raised(short, [100_000], 256), halves)
+  check("one on the left", raised(short, [100_000], 256), short, halves)
+
+  long = trace(100, 10_000)
+  check("a longer loop", long, raised(long, [500_000], 256), [
+    (0, 0, 500_000),
+    (500_001, 500_001, 499_999),
+  ])
+
+  check("three collisions", short, raised(short, [20_000, 120_000, 170_000], 256), [
+    (1, 20_001, 99_999),
+    (100_001, 120_001, 49_999),
+    (150_001, 170_001, 29_999),
+    (180_000, 0, 20_000),
+  ])
+
+  check("one on each side", raised(short, [50_000], 256), raised(short, [120_000], 512), [
+    (50_004, 0, 120_000),
+    (0, 120_004, 50_000),
+    (170_004, 170_004, 29_996),
+  ])
+}
+
+// Each pair is given as (left, right, size).
+fn check(case: Str, left: [Int], right: [Int], expected: [(Int, Int, Int)]) {
+  found = tasks.isolated(
+    limits,
+    f: () => tiling.tile(left, right, 5, (a, b) => a == b, event => u64(event % 256)),
+  ) catch tasks.StopReport(_) {
+    fail TooSlow { case }
+  }
+
+  pairs: List<(Int, Int, Int)> = found.pairs.map(pair => (pair.left, pair.right, pair.size))
+  if pairs != expected { fail WrongPairs { case } }
+}
+
+fn trace(events: Int, turns: Int) -> List<Int> {
+  List.filled_by(events * turns, at => at % events + 1)
+}
+
+fn raised(take events: List<Int>, positions: [Int], amount: Int) -> List<Int> {
+  for at in positions { events[at] += amount }
+  events
+}
