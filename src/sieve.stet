@@ -130,7 +130,8 @@ pub fn Stretches.confirm<T>(
     }
   }
 
-  windows = @round(left_side, right_side).plausible_left(edit mismatches, left, right, equal)
+  windows = @round(left_side, right_side)
+    .plausible_left(right_side.is_paired, edit mismatches, left, right, equal)
   kept = Stretches { size: @size, left: stretches_of(windows, @size), right: copy @right }
   proof longer_matches_are_held(self, kept, left_side, right_side, left, right, equal)
   kept
