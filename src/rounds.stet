@@ -1,7 +1,7 @@
 // A round takes every match of one size, once there are no longer ones left.
 import ./board { Board, Pair }
-import ./copies { Windows }
 import ./greedy { are_best_first, is_available, none_left }
+import ./grid { Grid }
 import ./mismatches { Mismatches }
 import ./sweep { Sweep }
 
@@ -43,12 +43,12 @@ pub fn Round.play<T>(
       and none_left(@size, paired.pairs, left, right, equal)
   }
 
-  var sweep = Sweep.new(@on_right(paired.right_paired))
+  var sweep = Sweep.new(@grid(paired.right_paired))
   for at, window in @left {
     if not is_free(paired.left_paired, window.start, @size) { continue }
-    on_right = @on_right(paired.right_paired)
-    pair = sweep.first_match(at, @left, on_right, edit mismatches, left, right, equal) else continue
-    _ = paired.try_add(pair, left, right, equal)
+    cells = @grid(paired.right_paired)
+    column = sweep.first_match(at, cells, edit mismatches, left, right, equal) else continue
+    _ = paired.try_add(cells.pair(at, column), left, right, equal)
   }
 }
 
@@ -72,13 +72,13 @@ pub fn Round.plausible_left<T>(
     }
   }
 
-  on_right = @on_right(right_paired)
-  var sweep = Sweep.new(on_right), kept = List<Window>(), trusted_until = 0
+  cells = @grid(right_paired)
+  var sweep = Sweep.new(cells), kept = List<Window>(), trusted_until = 0
   for at, window in @left {
     invariant kept.size <= at and every earlier in kept { @left[..at].has(earlier) }
 
     if window.start >= trusted_until {
-      found = sweep.first_match(at, @left, on_right, edit mismatches, left, right, equal)
+      found = sweep.first_match(at, cells, edit mismatches, left, right, equal)
       if found is none { continue }
       trusted_until = window.start + @size
     }
@@ -89,8 +89,8 @@ pub fn Round.plausible_left<T>(
   kept
 }
 
-fn Round.on_right(self, is_paired: [Bool]) -> Windows {
-  Windows { list: @right, size: @size, is_paired }
+fn Round.grid(self, right_paired: [Bool]) -> Grid {
+  Grid { size: @size, rows: @left, columns: @right, right_paired }
 }
 
 // Says whether a window has no paired token. Only its ends need a look, because pairs are taken

@@ -1,33 +1,49 @@
-// Finds the first match of each left window in turn, among the right ones that have its
-// fingerprint.
-import ./board { Pair }
-import ./copies { Copies, Windows }
+// Finds the first match of each left window in turn, among the right ones with its fingerprint.
+import ./grid { Grid }
 import ./mismatches { Mismatches }
-import ./rounds { Window }
 
-pub type Sweep { copies: Copies }
+// `copies` has the columns with each fingerprint. They're stored last to first, so that the ones
+// that get paired are cheap to remove.
+pub type Sweep { copies: Map<u64, List<Size>> }
 
-pub fn Sweep.new(on_right: Windows) -> Sweep { Sweep { copies: Copies.of(on_right) } }
+pub fn Sweep.new(cells: Grid) -> Sweep {
+  var copies = Map<u64, List<Size>>()
+  for column, window in reverse cells.columns {
+    copies.get_or_insert(window.fingerprint, []).push(column)
+  }
 
-// Returns the match of the left window at index `at` with the first free right window that equals
-// it.
+  Sweep { copies }
+}
+
+// Returns the first free column whose window equals the row's. That's the first to be tried, unless
+// fingerprints have collided.
 pub fn Sweep.first_match<T>(
   edit self,
-  at: Size,
-  on_left: [Window],
-  on_right: Windows,
+  row: Size,
+  cells: Grid,
   edit mismatches: Mismatches,
   left: [T],
   right: [T],
   equal: pure fn(T, T) -> Bool,
-) -> Pair? {
-  window = on_left[at]
-  var index = @copies.first(window.fingerprint, on_right)
-  while index < on_right.list.size {
-    proposed = Pair { left: window.start, right: on_right.list[index].start, size: on_right.size }
-    if not mismatches.find_in(proposed, left, right, equal) { return proposed }
-    index = @copies.next(index, on_right)
+) -> Size? {
+  edit columns = @copies.get(cells.rows[row].fingerprint) else return none
+  var found: Size? = none, paired_from = columns.size
+  for at, column in reverse columns {
+    if not cells.is_free(column) {
+      paired_from = at
+    } else if not mismatches.find_in(cells.pair(row, column), left, right, equal) {
+      found = column
+      break
+    }
   }
 
-  none
+  if paired_from < columns.size { drop_paired(edit columns, paired_from, cells) }
+  found
+}
+
+// Removes the paired columns from a position on, so that the next row needn't pass them again.
+fn drop_paired(edit columns: List<Size>, from: Size, cells: Grid) {
+  free = columns[from..].filter(column => cells.is_free(column))
+  columns.truncate(from)
+  columns.extend(free)
 }
