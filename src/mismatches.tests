@@ -15,3 +15,33 @@ test "earlier comparisons never change an answer" (
     expect mismatches.any_found() == any_differed
   }
 }
+
+test "earlier comparisons never change an answer for long blocks that seldom differ" (
+  left_ones: List<u8>,
+  right_ones: List<u8>,
+  blocks: List<(u8, u8, u8)>,
+) {
+  left = sparse(left_ones)
+  right = sparse(right_ones)
+  var mismatches = Mismatches.new()
+  for (i, j, extra) in blocks {
+    pair = Pair { left: i, right: j, size: Int(extra) + 1 }
+    differs = left[pair.left..][..pair.size] != right[pair.right..][..pair.size]
+    expect mismatches.find_in(pair, left, right, (a, b) => a == b) == differs
+  }
+}
+
+test "an odd token on either side is recalled on other diagonals" {
+  (left, right) = each((sparse([100]), sparse([])), (sparse([]), sparse([100])))
+  var mismatches = Mismatches.new()
+  other = Pair { left: 70, right: 70, size: 50 }
+  expect mismatches.recall(other, left, right, (a, b) => a == b) is none
+  expect mismatches.find_in(Pair { left: 90, right: 80, size: 50 }, left, right, (a, b) => a == b)
+  expect mismatches.recall(other, left, right, (a, b) => a == b) == 30
+}
+
+fn sparse(ones: [u8]) -> List<Bool> {
+  var bits = List.filled(512, false)
+  for at in ones { bits[at] = true }
+  bits
+}
