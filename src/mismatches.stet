@@ -12,7 +12,7 @@ import ./suspects { Suspects }
 // mismatch is the odd one, so both become suspects.
 pub type Mismatches { hints: List<Size>, on_left: Suspects, on_right: Suspects }
 
-// Reading a block of up to this many tokens is about as quick as looking up its suspects.
+// Reading a block of up to this many tokens is about as quick as recalling a mismatch in it.
 pub const short = 8
 
 pub fn Mismatches.new() -> Mismatches {
@@ -32,14 +32,15 @@ pub fn Mismatches.find_in<T>(
   require pair.size > 0, pair.left + pair.size <= left.size, pair.right + pair.size <= right.size
   claim result == not pair.is_match(left, right, equal)
 
-  if @recall(pair, left, right, equal) is not none { return true }
+  is_long = pair.size > short
+  if is_long and @recall(pair, left, right, equal) is not none { return true }
 
   // Windows are tried in order of position, so the last mismatch is the one that spoils the most.
   for offset in reverse 0..pair.size {
     if differ(pair, offset, left, right, equal) {
       @hints.grow_to(right.size, 0)
-      @hints[diagonal(pair, right.size)] = pair.left + offset
-      if pair.size > short {
+      if is_long {
+        @hints[diagonal(pair, right.size)] = pair.left + offset
         @on_left.add(pair.left + offset)
         @on_right.add(pair.right + offset)
       }
@@ -70,7 +71,6 @@ pub fn Mismatches.recall<T>(
     return hint - pair.left
   }
 
-  if pair.size <= short { return none }
   @on_left.find_in(pair.left, pair.size, at => differ(pair, at, left, right, equal))
     else @on_right.find_in(pair.right, pair.size, at => differ(pair, at, left, right, equal))
 }

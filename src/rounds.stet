@@ -43,12 +43,14 @@ pub fn Round.play<T>(
       and none_left(@size, paired.pairs, left, right, equal)
   }
 
-  var sweep = Sweep.new(@grid(paired.right_paired))
+  var sweep = Sweep.new(@grid(paired.right_paired)), next_row = 0
   for at, window in @left {
-    if not is_free(paired.left_paired, window.start, @size) { continue }
+    if at < next_row or not is_free(paired.left_paired, window.start, @size) { continue }
     cells = @grid(paired.right_paired)
-    column = sweep.first_match(at, cells, edit mismatches, left, right, equal) else continue
-    _ = paired.try_add(cells.pair(at, column), left, right, equal)
+    match sweep.first_match(at, cells, edit mismatches, left, right, equal) {
+      :match_in(column) => _ = paired.try_add(cells.pair(at, column), left, right, equal)
+      :none_before(row) => next_row = row
+    }
   }
 }
 
@@ -73,13 +75,17 @@ pub fn Round.plausible_left<T>(
   }
 
   cells = @grid(right_paired)
-  var sweep = Sweep.new(cells), kept = List<Window>(), trusted_until = 0
+  var sweep = Sweep.new(cells), kept = List<Window>(), trusted_until = 0, next_row = 0
   for at, window in @left {
     invariant kept.size <= at and every earlier in kept { @left[..at].has(earlier) }
 
+    if at < next_row { continue }
     if window.start >= trusted_until {
-      found = sweep.first_match(at, cells, edit mismatches, left, right, equal)
-      if found is none { continue }
+      if sweep.first_match(at, cells, edit mismatches, left, right, equal) is :none_before(row) {
+        next_row = row
+        continue
+      }
+
       trusted_until = window.start + @size
     }
 

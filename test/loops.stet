@@ -31,6 +31,14 @@ fn main() {
     (0, 120_004, 50_000),
     (170_004, 170_004, 29_996),
   ])
+
+  // The first pair takes most of its round's right windows, and the collisions spoil the others.
+  tight = trace(2, 500_000)
+  check("many windows are paired", tight, raised(tight, [400_000, 700_000], 256), [
+    (0, 0, 400_000),
+    (400_001, 400_001, 299_999),
+    (700_001, 700_001, 299_999),
+  ])
 }
 
 // Each pair is given as (left, right, size).

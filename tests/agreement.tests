@@ -1,6 +1,6 @@
 // Compares the package with brute force.
 import random
-import tiling { MinLength }
+import tiling { MinLength, Pair }
 import ./model
 
 // With so few letters, matches often tie and overlap.
@@ -87,4 +87,47 @@ test "two rearrangements of one source" (seed: u64, min_length: SmallMinimum) {
 
 test "two rearrangements, with a larger minimum" (seed: u64, min_length: LargerMinimum) {
   expect rearrangements_agree(seed, min_length)
+}
+
+// Returns pieces of a loop, with a few odd tokens. A token's last two bits are all that's odd.
+fn odd_loop(body: [u8], edit rng: random.Rng) -> List<u8> {
+  var tokens = List<u8>()
+  for _ in 0..rng.between(1, 3) {
+    start = rng.below(body.size)
+    for step in start..start + rng.between(1, 70) { tokens.push(body[step % body.size]) }
+    if rng.chance(0.3) { tokens.push(4 * u8(rng.below(4))) }
+  }
+
+  for _ in 0..rng.below(5) { tokens[rng.below(tokens.size)] |= u8(rng.below(4)) }
+  tokens
+}
+
+// The bits of `equals` say which oddities equal which, so it needn't be reflexive, symmetric or
+// transitive.
+fn is_alike(a: u8, b: u8, equals: u16) -> Bool {
+  a / 4 == b / 4 and (equals >> (a % 4 * 4 + b % 4)) % 2 == 1
+}
+
+// Only long windows with many copies get their rows ruled out ahead of time.
+test "loops with a few collisions, under any equality" (seed: u64) {
+  var rng = random.new(seed)
+  for _ in 0..10 {
+    body = List.filled_by(rng.between(1, 5), _ => 4 * u8(rng.below(3)))
+    left = odd_loop(body, edit rng)
+    right = odd_loop(body, edit rng)
+    equals = u16(rng.below(1 << 16) & rng.below(1 << 16)) | 1
+    min_length = rng.between(1, 12)
+    expect tiling.tile(
+      left,
+      right,
+      min_length,
+      (a, b) => is_alike(a, b, equals),
+      a => u64(a / 4),
+    ).pairs == model.brute_force(left, right, min_length, (a, b) => is_alike(a, b, equals))
+  }
+}
+
+test "a token that differs from one may still equal another" {
+  found = tiling.tile([1, 3], [4, 2], 1, (a, b) => (a - b).abs() <= 1, _ => 0)
+  expect found.pairs == [Pair { left: 0, right: 1, size: 1 }, Pair { left: 1, right: 0, size: 1 }]
 }
