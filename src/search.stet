@@ -29,7 +29,7 @@ pub type Search {
   }
 
 // pair_count is how many pairs there were when the stretches were sifted, or none if they never
-// were. Confirming them once is enough, since pairing tokens makes no new windows.
+// were. A new pair may take the only real match, so they then need confirming again too.
 type Level { stretches: Stretches, pair_count: Size?, is_confirmed: Bool = false }
 
 pub fn Search.new<T>(left: [T], right: [T], min_length: Int, hash: pure fn(T) -> u64) -> Search {
@@ -110,7 +110,7 @@ pub fn Search.next_round<T>(
 
     // Confirming is much slower than sifting, so it waits until the fingerprints have been wrong.
     is_confirmed = mismatches.any_found()
-    if is_confirmed and not level.is_confirmed {
+    if is_confirmed and not (level.is_confirmed and level.pair_count == pair_count) {
       // allow(slow-guard): Checking that the stretches fit is far quicker than confirming them.
       stretches = stretches.confirm(left_side, right_side, edit mismatches, left, right, equal)
     }
