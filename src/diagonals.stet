@@ -22,10 +22,24 @@ pub fn first_possible_row<T>(
   right: [T],
   equal: pure fn(T, T) -> Bool,
 ) -> Size {
+  proved require cells.fits(left.size, right.size), cells.is_indexed_by(copies)
+  proved require start <= cells.rows.size
+  claim start <= result and cells.is_barren(start, result, left, right, equal)
+
   // A loop's rows repeat, so their newcomers are kept by fingerprint. Only looking so far ahead
   // keeps that table within the size of the right side.
   var known = Map<u64, Newcomers>(), end = min(cells.rows.size, start + cells.columns.size)
   for row in start..cells.rows.size {
+    invariant start <= end <= cells.rows.size and known.size <= row - start
+    invariant end <= start + cells.columns.size
+    invariant every fingerprint, newcomers in known { newcomers.are_complete(fingerprint, cells) }
+    invariant cells.is_barren(start, min(row, end), left, right, equal)
+    invariant if row > start {
+      every column in 0..cells.columns.size {
+        is_clear(row - 1, column, end, cells, left, right, equal)
+      }
+    }
+
     if row >= end { break }
     fingerprint = cells.rows[row].fingerprint
     columns = copies.get(fingerprint) else continue
@@ -42,8 +56,25 @@ pub fn first_possible_row<T>(
       }
     }
 
-    for column in known[fingerprint].columns {
+    spec limit = end
+    newcomers = known[fingerprint]
+    prove newcomers.after == after and newcomers.are_complete(fingerprint, cells)
+    for at, column in newcomers.columns {
+      invariant row <= end <= limit
+      invariant every done in newcomers.columns[..at] {
+        is_clear(row, done, end, cells, left, right, equal)
+      }
+
       end = follow(row, column, end, cells, mismatches, left, right, equal)
+    }
+
+    prove every column in 0..cells.columns.size {
+      is_clear(row, column, end, cells, left, right, equal)
+    } by {
+      if not newcomers.columns.has(column) and cells.is_open(row, column) {
+        prove carries_on(cells, column, after)
+        stays_clear(row, column, limit, cells, left, right, equal)
+      }
     }
   }
 
@@ -69,15 +100,88 @@ fn follow<T>(
   right: [T],
   equal: pure fn(T, T) -> Bool,
 ) -> Size {
+  proved require cells.fits(left.size, right.size), row <= end <= cells.rows.size
+  claim row <= result <= end and is_clear(row, column, result, cells, left, right, equal)
+
   var steps = 0
   while row + steps < end
       and are_in_step(cells.rows, row, row + steps)
       and are_in_step(cells.columns, column, column + steps)
       and cells.suits(column + steps, cells.rows[row + steps].fingerprint) {
+    decreases end - row - steps
+    invariant 0 <= steps <= left.size - row + cells.size
+    invariant is_clear(row, column, row + steps, cells, left, right, equal)
+
     pair = cells.pair(row + steps, column + steps)
     offset = mismatches.recall(pair, left, right, equal) else return row + steps
     steps += offset + 1
   }
 
   end
+}
+
+// The claims are written in terms of these definitions.
+
+// Each cell of a diagonal, from this one to the row `last`, is open and a token after the one
+// before.
+spec fn is_unbroken(row: Int, column: Int, last: Int, cells: Grid) -> Bool {
+  every later in row..=last {
+    cells.is_open(later, column + later - row)
+      and 0 <= row
+      and 0 <= column
+      and cells.rows[later].start == cells.rows[row].start + later - row
+      and cells.columns[column + later - row].start == cells.columns[column].start + later - row
+  }
+}
+
+// A cell's diagonal has no match until it breaks off or reaches the row `end`.
+spec fn is_clear<T: Exact>(
+  row: Int,
+  column: Int,
+  end: Int,
+  cells: Grid,
+  left: [T],
+  right: [T],
+  equal: fn(T, T) -> Bool,
+) -> Bool {
+  every last in row..end {
+    if is_unbroken(row, column, last, cells) {
+      not cells.matches(last, column + last - row, left, right, equal)
+    }
+  }
+}
+
+spec fn carries_on(cells: Grid, column: Int, after: u64?) -> Bool {
+  0 <= column < cells.columns.size
+    and cells.is_vacant(column - 1)
+    and cells.columns[column - 1].fingerprint == after
+    and cells.columns[column].start == cells.columns[column - 1].start + 1
+}
+
+spec fn Newcomers.are_complete(self, fingerprint: u64, cells: Grid) -> Bool {
+  (every column in @columns { column < cells.columns.size })
+    and every column, window in cells.columns {
+      if window.fingerprint == fingerprint and cells.is_vacant(column) {
+        @columns.has(column) or carries_on(cells, column, @after)
+      }
+    }
+}
+
+proof fn stays_clear<T: Exact>(
+  row: Int,
+  column: Int,
+  end: Int,
+  cells: Grid,
+  left: [T],
+  right: [T],
+  equal: fn(T, T) -> Bool,
+) {
+  require 1 <= row < cells.rows.size, cells.rows[row].start == cells.rows[row - 1].start + 1
+  require carries_on(cells, column, cells.rows[row - 1].fingerprint)
+  require is_clear(row - 1, column - 1, end, cells, left, right, equal)
+  claim is_clear(row, column, end, cells, left, right, equal)
+
+  prove every last in row..end {
+    if is_unbroken(row, column, last, cells) { is_unbroken(row - 1, column - 1, last, cells) }
+  }
 }

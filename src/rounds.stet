@@ -30,6 +30,7 @@ pub fn Round.play<T>(
     }
 
   require left.size == paired.left_paired.size, right.size == paired.right_paired.size
+  proved require @fits(left.size, right.size)
   claim left.size == paired.left_paired.size and right.size == paired.right_paired.size
   claim every pair in paired.pairs {
     (old paired.pairs).has(pair) or (pair.size == @size and pair.is_match(left, right, equal))
@@ -45,6 +46,23 @@ pub fn Round.play<T>(
 
   var sweep = Sweep.new(@grid(paired.right_paired)), next_row = 0
   for at, window in @left {
+    invariant paired.extends(old paired) and @grid(paired.right_paired).is_indexed_by(sweep.copies)
+    invariant @grid(paired.right_paired).is_barren(at, next_row, left, right, equal)
+    invariant if is_due { are_best_first(paired.pairs, left, right, equal) }
+    invariant if is_due {
+      every pair: Pair {
+        if pair.size >= @size and is_available(pair, paired.pairs, left, right, equal) {
+          pair.size == @size and any row in at..@left.size {
+            any column in 0..@right.size {
+              @left[row].start == pair.left
+                and @right[column].start == pair.right
+                and @left[row].fingerprint == @right[column].fingerprint
+            }
+          }
+        }
+      }
+    }
+
     if at < next_row or not is_free(paired.left_paired, window.start, @size) { continue }
     cells = @grid(paired.right_paired)
     match sweep.first_match(at, cells, edit mismatches, left, right, equal) {
@@ -64,6 +82,7 @@ pub fn Round.plausible_left<T>(
   right: [T],
   equal: pure fn(T, T) -> Bool,
 ) -> List<Window> {
+  proved require @fits(left.size, right.size), right_paired.size >= right.size
   claim result.size <= @left.size and every window in result { @left.has(window) }
   claim if @is_in_order() { are_in_order(result) }
   claim every pair: Pair {
@@ -78,6 +97,11 @@ pub fn Round.plausible_left<T>(
   var sweep = Sweep.new(cells), kept = List<Window>(), trusted_until = 0, next_row = 0
   for at, window in @left {
     invariant kept.size <= at and every earlier in kept { @left[..at].has(earlier) }
+    invariant cells.is_indexed_by(sweep.copies)
+      and cells.is_barren(at, next_row, left, right, equal)
+    invariant every done in 0..at {
+      kept.has(@left[done]) or cells.is_barren(done, done + 1, left, right, equal)
+    }
 
     if at < next_row { continue }
     if window.start >= trusted_until {

@@ -93,6 +93,7 @@ pub fn Search.next_round<T>(
   while @levels.pop() is some(level) {
     // Each pass either lowers the limit or adds a level that's closer to it.
     decreases (@longest, @longest - (@levels.last()?.stretches.size else 0))
+    invariant @longest <= old @longest
     invariant if missed_nothing {
       all_miss_nothing(@levels, left_side, right_side, left, right, equal) and every pair: Pair {
         if @longest < pair.size <= old @longest {

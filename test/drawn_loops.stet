@@ -12,10 +12,11 @@ data TooSlow { case: Case }
 type Oddity = nothing | other_odd_events | another_event_of_the_loop | some_ordinary_copies
 
 // The hash only sees the kind.
-data Event { kind: Int, duration: Int }
+data Event { kind: Int, duration: u8 }
 
+// The proofs are for an `equal` that can't panic, so the durations are too small to overflow.
 fn is_close(a: Event, b: Event) -> Bool {
-  a.kind == b.kind and (a.duration - b.duration).abs() <= 1
+  a.kind == b.kind and (Int(a.duration) - Int(b.duration)).abs() <= 1
 }
 
 const size = 200_000
@@ -43,7 +44,7 @@ fn check(case: Case, edit rng: random.Rng) {
     start_of_turn =
       side[..at].find_last_where(event => event == Event { kind: 0, duration: 0 }) else at
     match case.oddity {
-      :nothing => side[at].duration = 10 * number
+      :nothing => side[at].duration = u8(10 * number)
       :other_odd_events | :another_event_of_the_loop => side[start_of_turn].duration = 10
       :some_ordinary_copies => side[at].duration = 2
     }
