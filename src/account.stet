@@ -152,8 +152,8 @@ fn moves_of(runs: [Run], ordered: Layout, margin: Int) -> List<Move> {
 fn move_of(pairs: [Pair], before: Edit, after: Edit) -> Move {
   require not pairs.is_empty()
   proved require chain.is_in_order(pairs) and every pair in pairs { pair.size > 0 }
-  claim result.reads_all() and steps.kept_in(result.steps) == pairs
-  claim result.starts_with(before, pairs[0]) and result.ends_with(pairs[pairs.size - 1], after)
+  claim reads_its_spans(result) and steps.kept_in(result.steps) == pairs
+  claim starts_with(result, before, pairs[0]) and ends_with(result, pairs[pairs.size - 1], after)
   claim result.left.start < result.left.end and result.right.start < result.right.end
 
   first = pairs[0]
@@ -172,15 +172,15 @@ pub spec fn Account.reads_all(self, left_size: Size, right_size: Size) -> Bool {
   steps.read_all_of(@steps, :left, Span { start: 0, end: left_size })
     and steps.read_all_of(@steps, :right, Span { start: 0, end: right_size })
     and steps.are_well_formed(@steps)
-    and every move in @moves { move.reads_all() }
+    and every move in @moves { reads_its_spans(move) }
 }
 
-spec fn Move.reads_all(self) -> Bool {
-  steps.read_all_of(@steps, :left, @left)
-    and steps.read_all_of(@steps, :right, @right)
-    and steps.are_well_formed(@steps)
-    and steps.moves_in(@steps, :left) == []
-    and steps.moves_in(@steps, :right) == []
+spec fn reads_its_spans(move: Move) -> Bool {
+  steps.read_all_of(move.steps, :left, move.left)
+    and steps.read_all_of(move.steps, :right, move.right)
+    and steps.are_well_formed(move.steps)
+    and steps.moves_in(move.steps, :left) == []
+    and steps.moves_in(move.steps, :right) == []
 }
 
 // Each move goes out once, in the order of their numbers, and comes in once, with its whole spans.
@@ -248,12 +248,12 @@ spec fn edge_at(
   Edge {
     stretch: unmatched_from(beside, end, side, pairs, size),
     is_free: every earlier in 0..number {
-      not (moves[earlier].span(side).start <= beside < moves[earlier].span(side).end)
+      not (span_of(moves[earlier], side).start <= beside < span_of(moves[earlier], side).end)
     },
     taken: if end == :before {
-      beside + 1 - move.span(side).start
+      beside + 1 - span_of(move, side).start
     } else {
-      move.span(side).end - beside
+      span_of(move, side).end - beside
     },
   }
 }
@@ -274,11 +274,11 @@ spec fn is_paired(at: Int, side: Side, pairs: [Pair]) -> Bool {
 pub spec fn Move.takes_nothing(self) -> Bool {
   kept = steps.kept_in(@steps)
   kept.size > 0 and every side: Side {
-    @span(side).start == side.start_of(kept[0])
-      and @span(side).end == side.end_of(kept[kept.size - 1])
+    span_of(self, side).start == side.start_of(kept[0])
+      and span_of(self, side).end == side.end_of(kept[kept.size - 1])
   }
 }
 
-spec fn Move.span(self, side: Side) -> Span {
-  if side == :left { @left } else { @right }
+spec fn span_of(move: Move, side: Side) -> Span {
+  if side == :left { move.left } else { move.right }
 }

@@ -131,10 +131,12 @@ pub spec fn read_all_of(steps: [Step], side: Side, whole: Span) -> Bool {
   tokens_in(steps, side) == range_list(whole.start, whole.end)
 }
 
-spec fn tokens_in(steps: [Step], side: Side) -> [Int] { steps.flat_map(step => step.tokens(side)) }
+spec fn tokens_in(steps: [Step], side: Side) -> [Int] {
+  steps.flat_map(step => tokens_of(step, side))
+}
 
-spec fn Step.tokens(self, side: Side) -> [Int] {
-  match (self, side) {
+spec fn tokens_of(step: Step, side: Side) -> [Int] {
+  match (step, side) {
     (:kept(span, _) | :deleted(span) | :moved_out(span, _), :left) =>
       range_list(span.start, span.end)
     (:kept(_, span) | :inserted(span) | :moved_in(span, _), :right) =>
@@ -144,20 +146,20 @@ spec fn Step.tokens(self, side: Side) -> [Int] {
 }
 
 // Returns the pair of each kept step.
-pub spec fn kept_in(steps: [Step]) -> [Pair] { steps.flat_map(step => step.pairs()) }
+pub spec fn kept_in(steps: [Step]) -> [Pair] { steps.flat_map(step => pairs_of(step)) }
 
-spec fn Step.pairs(self) -> [Pair] {
-  :kept(left, right) = self else return []
+spec fn pairs_of(step: Step) -> [Pair] {
+  :kept(left, right) = step else return []
   [Pair { left: left.start, right: right.start, size: max(left.end - left.start, 0) }]
 }
 
 // Returns what the moved-out steps say, or on the right, the moved-in ones.
 pub spec fn moves_in(steps: [Step], side: Side) -> [Place] {
-  steps.flat_map(step => step.places(side))
+  steps.flat_map(step => places_of(step, side))
 }
 
-spec fn Step.places(self, side: Side) -> [Place] {
-  match (self, side) {
+spec fn places_of(step: Step, side: Side) -> [Place] {
+  match (step, side) {
     (:moved_out(span, number), :left) | (:moved_in(span, number), :right) => [
       Place { span, number },
     ]

@@ -62,7 +62,7 @@ spec fn is_taken(
   ordered: Layout,
 ) -> Bool {
   any number in 0..min(count, min(moves.size, runs.size)) {
-    span = moves[number].span(side)
+    span = span_of(moves[number], side)
     (runs[number].before(side, ordered) == stretch
         and span.start < ordered.stretch_end(side, stretch))
       or (runs[number].after(side, ordered) == stretch
@@ -97,12 +97,12 @@ spec fn is_built(number: Int, moves: [Move], runs: [Run], ordered: Layout, margi
     and suits(:right, run.before(:right, ordered), number, moves, runs, ordered, margin)
   takes_after = suits(:left, run.after(:left, ordered), number, moves, runs, ordered, margin)
     and suits(:right, run.after(:right, ordered), number, moves, runs, ordered, margin)
-  move.covers(:left, run, takes_before, takes_after, ordered)
-    and move.covers(:right, run, takes_before, takes_after, ordered)
+  spans_run(move, :left, run, takes_before, takes_after, ordered)
+    and spans_run(move, :right, run, takes_before, takes_after, ordered)
 }
 
-spec fn Move.covers(
-  self,
+spec fn spans_run(
+  move: Move,
   side: Side,
   run: Run,
   takes_before: Bool,
@@ -123,7 +123,7 @@ spec fn Move.covers(
     ordered.stretch_start(side, after)
   }
 
-  @span(side).start == start and @span(side).end == end
+  span_of(move, side).start == start and span_of(move, side).end == end
 }
 
 spec fn are_built(moves: [Move], runs: [Run], ordered: Layout, margin: Int) -> Bool {
@@ -133,7 +133,7 @@ spec fn are_built(moves: [Move], runs: [Run], ordered: Layout, margin: Int) -> B
 
 spec fn keep_their_runs(moves: [Move], runs: [Run], pairs: [Pair]) -> Bool {
   moves.size <= runs.size and every number, move in moves {
-    move.reads_all() and steps.kept_in(move.steps) == runs[number].part_of(pairs)
+    reads_its_spans(move) and steps.kept_in(move.steps) == runs[number].part_of(pairs)
   }
 }
 
@@ -167,19 +167,20 @@ proof fn moves_lie_apart(
     lie_outside(kept, runs, ordered.pairs),
     are_built(moves, runs, ordered, margin)
   claim every move in moves {
-    move.span(side).start < move.span(side).end <= ordered.size_of(side)
+    span_of(move, side).start < span_of(move, side).end <= ordered.size_of(side)
   }
 
   claim every later, move in moves {
     every earlier in 0..later {
-      moves[earlier].span(side).end <= move.span(side).start
-        or (side == :right and move.span(side).end <= moves[earlier].span(side).start)
+      span_of(moves[earlier], side).end <= span_of(move, side).start
+        or (side == :right and span_of(move, side).end <= span_of(moves[earlier], side).start)
     }
   }
 
   claim every move in moves {
     every pair in kept {
-      move.span(side).end <= side.start_of(pair) or side.end_of(pair) <= move.span(side).start
+      span_of(move, side).end <= side.start_of(pair)
+        or side.end_of(pair) <= span_of(move, side).start
     }
   }
 
@@ -188,7 +189,8 @@ proof fn moves_lie_apart(
   prove every number, move in moves {
     every at, pair in ordered.pairs {
       if at < runs[number].start or runs[number].end <= at {
-        move.span(side).end <= side.start_of(pair) or side.end_of(pair) <= move.span(side).start
+        span_of(move, side).end <= side.start_of(pair)
+          or side.end_of(pair) <= span_of(move, side).start
       }
     }
   } by {
@@ -196,11 +198,11 @@ proof fn moves_lie_apart(
   }
 }
 
-spec fn Move.starts_with(self, before: Edit, pair: Pair) -> Bool {
-  @left.start + before.left == pair.left and @right.start + before.right == pair.right
+spec fn starts_with(move: Move, before: Edit, pair: Pair) -> Bool {
+  move.left.start + before.left == pair.left and move.right.start + before.right == pair.right
 }
 
-spec fn Move.ends_with(self, pair: Pair, after: Edit) -> Bool {
-  @left.end == pair.left + pair.size + after.left
-    and @right.end == pair.right + pair.size + after.right
+spec fn ends_with(move: Move, pair: Pair, after: Edit) -> Bool {
+  move.left.end == pair.left + pair.size + after.left
+    and move.right.end == pair.right + pair.size + after.right
 }

@@ -30,7 +30,7 @@ proof fn edge_is_stretch(
   require are_built(moves, runs, ordered, margin), keep_their_runs(moves, runs, ordered.pairs)
 
   spec run = runs[number]
-  spec span = moves[number].span(side)
+  spec span = span_of(moves[number], side)
   spec stretch = if end == :before { run.before(side, ordered) } else { run.after(side, ordered) }
   spec low = ordered.stretch_start(side, stretch)
   spec high = ordered.stretch_end(side, stretch)

@@ -20,9 +20,9 @@ spec fn only_read(side: Side, before: [Step], after: [Step]) -> Bool {
 
 proof fn one_more(steps: [Step], step: Step) {
   claim every side: Side {
-    tokens_in(steps + [step], side) == tokens_in(steps, side) + step.tokens(side)
-      and moves_in(steps + [step], side) == moves_in(steps, side) + step.places(side)
+    tokens_in(steps + [step], side) == tokens_in(steps, side) + tokens_of(step, side)
+      and moves_in(steps + [step], side) == moves_in(steps, side) + places_of(step, side)
   }
 
-  claim kept_in(steps + [step]) == kept_in(steps) + step.pairs()
+  claim kept_in(steps + [step]) == kept_in(steps) + pairs_of(step)
 }
