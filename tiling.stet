@@ -11,13 +11,7 @@ import ./src/search { Search }
 import ./src/spans
 import ./src/steps
 
-part src/proofs/tiling
-
-pub type Pair = board.Pair
-pub type Span = spans.Span
-pub type Account = account.Account
-pub type Move = account.Move
-pub type Step = steps.Step
+part src/answers, src/proofs/tiling
 
 // The fewest tokens that count as a shared passage.
 pub type MinLength = Int where it >= 1

@@ -1,19 +1,12 @@
 // Says which pairs stayed, groups the others into moves, and lists the steps of both.
-import ./board { Pair }
+import ../tiling { Account, Move, Pair, Span, Step }
+import ./board
 import ./chain
 import ./ends { Edit, Taken }
 import ./layout { Layout }
-import ./spans { Span }
-import ./steps { Place, Side, Step, Stretch }
+import ./steps { Place, Side, Stretch }
 
 part proofs/account, proofs/margin
-
-// The moves are in left order. Unmatched tokens inside a move are in its steps, and not in these.
-pub data Account { moves: List<Move>, steps: List<Step> }
-
-// A passage that moved, perhaps with edits inside it or at its ends. Its steps are kept, deleted
-// and inserted ones.
-pub data Move { left: Span, right: Span, steps: List<Step> }
 
 // The pairs that make up one move, as positions in a layout's list. `end` is exclusive.
 data Run { start: Size, end: Size }
@@ -167,15 +160,7 @@ fn move_of(pairs: [Pair], before: Edit, after: Edit) -> Move {
 
 // The claims are written in terms of these definitions.
 
-// The steps give every token of each side once and in order, and each move's do so for its spans.
-pub spec fn Account.reads_all(self, left_size: Size, right_size: Size) -> Bool {
-  steps.read_all_of(@steps, :left, Span { start: 0, end: left_size })
-    and steps.read_all_of(@steps, :right, Span { start: 0, end: right_size })
-    and steps.are_well_formed(@steps)
-    and every move in @moves { reads_its_spans(move) }
-}
-
-spec fn reads_its_spans(move: Move) -> Bool {
+pub spec fn reads_its_spans(move: Move) -> Bool {
   steps.read_all_of(move.steps, :left, move.left)
     and steps.read_all_of(move.steps, :right, move.right)
     and steps.are_well_formed(move.steps)
@@ -183,32 +168,21 @@ spec fn reads_its_spans(move: Move) -> Bool {
     and steps.moves_in(move.steps, :right) == []
 }
 
-// Each move goes out once, in the order of their numbers, and comes in once, with its whole spans.
-pub spec fn Account.lists_each_move(self) -> Bool {
-  moved_out = steps.moves_in(@steps, :left)
-  moved_in = steps.moves_in(@steps, :right)
-  moved_out.size == @moves.size and moved_in.size == @moves.size and every number, move in @moves {
-    moved_out[number].number == number
-      and moved_out[number].span == move.left
-      and any place in moved_in { place.number == number and place.span == move.right }
-  }
-}
-
 pub spec fn kept_inside(moves: [Move]) -> [Pair] {
   moves.flat_map(move => steps.kept_in(move.steps))
 }
 
-pub spec fn Account.obeys_margin(
-  self,
+pub spec fn obey_margin(
+  moves: [Move],
   margin: Int,
   pairs: [Pair],
   left_size: Int,
   right_size: Int,
 ) -> Bool {
-  every number in 0..@moves.size {
+  every number in 0..moves.size {
     every end: End {
-      edge_at(end, :left, number, @moves, pairs, left_size) is some(left)
-        and edge_at(end, :right, number, @moves, pairs, right_size) is some(right)
+      edge_at(end, :left, number, moves, pairs, left_size) is some(left)
+        and edge_at(end, :right, number, moves, pairs, right_size) is some(right)
         and took_both_or_nothing(left, right, margin)
     }
   }
@@ -270,15 +244,6 @@ spec fn is_paired(at: Int, side: Side, pairs: [Pair]) -> Bool {
   any pair in pairs { side.start_of(pair) <= at < side.end_of(pair) }
 }
 
-// The move spans from its first pair's start to its last pair's end.
-pub spec fn Move.takes_nothing(self) -> Bool {
-  kept = steps.kept_in(@steps)
-  kept.size > 0 and every side: Side {
-    span_of(self, side).start == side.start_of(kept[0])
-      and span_of(self, side).end == side.end_of(kept[kept.size - 1])
-  }
-}
-
-spec fn span_of(move: Move, side: Side) -> Span {
+pub spec fn span_of(move: Move, side: Side) -> Span {
   if side == :left { move.left } else { move.right }
 }

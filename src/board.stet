@@ -1,9 +1,6 @@
 // The record of what has been paired so far. A search only proposes pairs. This module decides
 // whether they're sound, so no slip in a search can pair tokens that differ, or pair one twice.
-
-// Says that the `size` tokens from position `left` of one sequence equal those from position
-// `right` of the other. Positions count tokens, from 0.
-pub data Pair { left: Size, right: Size, size: Size }
+import ../tiling { Pair }
 
 pub type Board {
   pub readonly pairs: List<Pair>,
@@ -70,30 +67,6 @@ pub fn Board.try_add<T>(
 }
 
 // The claims are written in terms of these definitions.
-
-pub spec fn Pair.has_left(self, at: Int) -> Bool { @left <= at < @left + @size }
-
-pub spec fn Pair.has_right(self, at: Int) -> Bool { @right <= at < @right + @size }
-
-pub spec fn Pair.fits(self, left_size: Int, right_size: Int) -> Bool {
-  @size > 0 and @left + @size <= left_size and @right + @size <= right_size
-}
-
-pub spec fn Pair.is_match<T: Exact>(self, left: [T], right: [T], equal: fn(T, T) -> Bool) -> Bool {
-  @fits(left.size, right.size)
-    and every offset in 0..@size { equal(left[@left + offset], right[@right + offset]) }
-}
-
-// On each side, one of the two blocks ends before the other starts.
-pub spec fn Pair.is_apart_from(self, other: Pair) -> Bool {
-  (@left + @size <= other.left or other.left + other.size <= @left)
-    and (@right + @size <= other.right or other.right + other.size <= @right)
-}
-
-// On both sides, the block ends before the other's starts.
-pub spec fn Pair.precedes(self, other: Pair) -> Bool {
-  @left + @size <= other.left and @right + @size <= other.right
-}
 
 pub spec fn are_disjoint(pairs: [Pair]) -> Bool {
   every later in 0..pairs.size {

@@ -1,6 +1,6 @@
 // Finds the pairs that stayed. A chain is a set of pairs that come in the same order on both sides,
 // and its weight is the number of tokens that it has on a side.
-import ./board { Pair }
+import ../tiling { Pair }
 import ./layout { Layout }
 import ./peaks { Peaks }
 

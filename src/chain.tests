@@ -1,4 +1,4 @@
-import ./board { Pair }
+import ../tiling { Pair }
 
 // Each pair is given as (right, size), in left order.
 fn stayed(blocks: [(Size, Size)]) -> List<Bool> {

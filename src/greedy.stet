@@ -1,5 +1,6 @@
 // What greedy tiling means, for the claims to use. Nothing here knows of hashes, or of the search.
-import ./board { Pair }
+import ../tiling { Pair }
+import ./board
 
 // When each pair was taken, no match that was still available outranked it.
 pub spec fn are_best_first<T: Exact>(

@@ -1,5 +1,5 @@
 // A round's windows, as a grid. Each left window is a row, and each right one is a column.
-import ./board { Pair }
+import ../tiling { Pair }
 import ./rounds { Window, all_fit, is_free }
 
 pub data Grid { size: Size, rows: [Window], columns: [Window], right_paired: [Bool] }

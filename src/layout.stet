@@ -1,5 +1,6 @@
 // Puts the pairs in order of position.
-import ./board { Pair }
+import ../tiling { Pair }
+import ./board
 import ./steps { Side }
 
 part proofs/layout

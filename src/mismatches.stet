@@ -1,7 +1,7 @@
 // Compares blocks whose fingerprints are the same. One token that differs spoils every window that
 // has it, so this remembers where it was, and looks there first. A memory only says where to look,
 // so a stale one changes no answer.
-import ./board { Pair }
+import ../tiling { Pair }
 import ./suspects { Suspects }
 
 // Pairs whose blocks are the same distance apart lie on one diagonal, and line up the same tokens.

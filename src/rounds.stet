@@ -1,5 +1,6 @@
 // A round takes every match of one size, once there are no longer ones left.
-import ./board { Board, Pair }
+import ../tiling { Pair }
+import ./board { Board }
 import ./greedy { are_best_first, is_available, none_left }
 import ./grid { Grid }
 import ./mismatches { Mismatches }

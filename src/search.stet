@@ -4,7 +4,8 @@
 // stretches that survived a sieve at some size, and the next level sifts only those, at a larger
 // one. So a passage is looked at only a few times, however many other sizes get a round. Once
 // fingerprints have collided, each level is also confirmed with `equal`.
-import ./board { Board, Pair }
+import ../tiling { Pair }
+import ./board { Board }
 import ./mismatches { Mismatches }
 import ./rolling { Prefixes }
 import ./rounds { Round }

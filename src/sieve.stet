@@ -1,9 +1,8 @@
 // Narrows a sequence down to the stretches where a match of some size could still be.
-import ./board { Pair }
+import ../tiling { Pair, Span }
 import ./mismatches { Mismatches }
 import ./rolling { Prefixes, Width, fingerprint_of }
 import ./rounds { Round, Window, are_in_order, has_window, is_free }
-import ./spans { Span }
 
 part proofs/sieve
 

@@ -1,7 +1,5 @@
 // Finds the stretches of a sequence that were left unpaired.
-
-// The tokens from position `start` up to, but not including, position `end`.
-pub data Span { start: Size, end: Size }
+import ../tiling { Span }
 
 // Returns the runs of tokens that aren't paired, in order, and each as long as it can be.
 pub fn unpaired(is_paired: [Bool]) -> List<Span> {

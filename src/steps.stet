@@ -1,17 +1,8 @@
 // Lists what happened to each stretch of tokens, in reading order.
-import ./board { Pair }
+import ../tiling { Pair, Span, Step }
 import ./chain
-import ./spans { Span }
 
 part proofs/steps
-
-// A move's number is its position in the account's list of moves.
-pub type Step =
-  | kept(left: Span, right: Span)
-  | deleted(left: Span)
-  | inserted(right: Span)
-  | moved_out(left: Span, number: Size)
-  | moved_in(right: Span, number: Size)
 
 // Where a move lies on one side.
 pub data Place { span: Span, number: Size }

@@ -1,6 +1,6 @@
 #!/bin/sh
 # Checks, from a project that has added the package, that a result can be read but not built or
-# altered.
+# altered, and that the workings are private.
 set -eu
 
 package=$PWD
@@ -43,3 +43,7 @@ is_refused '_ = Tiling { ..found, pairs: [] }'
 for field in pairs left_unmatched right_unmatched; do
   is_refused "var mine = copy found; mine.$field.clear()"
 done
+
+# The modules that do the work can't be imported.
+printf 'import local/tiling/src/board\n\nfn main() { _ = board.Board.new(0, 0) }\n' > src/main.stet
+stet check 2>&1 | grep -q 'error: unknown-module:' || { echo "imported a private module"; exit 1; }
