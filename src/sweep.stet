@@ -36,8 +36,8 @@ pub fn Sweep.new(cells: Grid) -> Sweep {
 }
 
 // Finds the first free column whose window equals the row's. That's the first to be tried, unless
-// fingerprints have collided.
-pub fn Sweep.first_match<T>(
+// fingerprints have collided. It's inline because most rows of a repetitive input return at once.
+pub inline fn Sweep.first_match<T>(
   edit self,
   row: Size,
   cells: Grid,
