@@ -125,15 +125,18 @@ take up to about 60 MB, or 160 MB with the collisions.
 |-|-:|
 | Unrelated texts | 0.05 s |
 | Shuffled paragraphs | 0.12 s |
-| Traces of loops | 0.2 s |
+| Traces of 20 short loops, which each run up to 100 turns at a time | 0.2 s |
 | Random tokens of two kinds | 0.3 s |
+| One long loop of four events, against a copy with three changes that the hash doesn't see | 1 s |
 | One text twice, with one token in 1,000 changed in a way that the hash doesn't see | 1.5 s |
+| One long loop of four events, against a copy with 3,000 random events replaced | 10 to 20 s |
 | One repeated token, against runs of it of every length | 10 to 15 s |
 
-The last is the slowest that we know of for a hash that never collides. Collisions can be far slower
-if they're everywhere, or inside a long run of one token. A constant hash takes 5 s for 20,000
-tokens, and 100,000 copies of one token, with a collision in the middle, take 100 s. The rolling
-hash isn't keyed, so input that's built to collide can be slow too.
+**The last two are slow even with a perfect hash.** In both, one side is a single long repetition,
+and the other is that repetition cut into pieces of about a thousand different lengths. Each length
+takes its own round, and since a piece matches anywhere in the long repetition, each round reads all
+that's left of it. The fast traces have no long repetition, so a round only reads the few stretches
+that are long enough for it. Other input that repeats this much may be as slow, or slower.
 
 An account's time depends only on the number of pairs, as n log n. For half a million shuffled
 pairs, it takes about half as long as finding them, or about as long if a margin has most moves

@@ -32,6 +32,10 @@ fn main() -> u8 {
   // With a minimum of 1, nearly every one of these tokens is a pair and a move by itself.
   distinct = List.filled_by(size, at => at)
   time_with("tokens shuffled", distinct, shuffled(distinct, 1, edit rng), 1, token => u64(token))
+
+  one_loop = List.filled_by(size, at => at % 4)
+  time("one loop, with events replaced", one_loop, changed(one_loop, size * 3 / 1000, 4, edit rng))
+  time("one loop, with three collisions", one_loop, changed(one_loop, 3, capital, edit rng))
   0
 }
 
@@ -90,8 +94,14 @@ fn loops(size: Int, edit rng: random.Rng) -> List<Int> {
   events
 }
 
-// Against all zeros, this is the slowest input we know of for a good hash: it needs the most rounds
-// that there can be, and each of them looks at every zero that's left.
+// Adds an amount to so many events, which are chosen at random.
+fn changed(take events: List<Int>, count: Int, amount: Int, edit rng: random.Rng) -> List<Int> {
+  for _ in 0..count { events[rng.below(events.size)] += amount }
+  events
+}
+
+// Against all zeros, this needs the most rounds that there can be, and each of them looks at every
+// zero that's left.
 fn growing_runs(size: Int) -> List<Int> {
   var tokens = List<Int>(), run = 1
   while tokens.size < size {
