@@ -45,11 +45,12 @@ to the run that starts first in `left`, and then to the one that starts first in
 | `account(gap, margin)` | What moved, what stayed and what was edited, as described below. `margin` is 0 if you leave it out. |
 
 You can read and compare a result, but not build or alter one. To write one as JSON or bytes, put
-its three fields in a record of your own.
+its three fields in a record of your own. Pairs, spans, accounts, moves and steps are plain data, so
+your own library can pass them to and from another language.
 
 - **Equal tokens must have the same hash,** or their matches can be missed. If `equal` ignores case,
   `hash` has to as well. For floats, 0.0 equals -0.0 but has other bits, so hash `(x + 0.0).bits()`.
-  Tokens that differ may share a hash, which costs time but changes no answer.
+  Tokens that differ may share a hash, which [costs time](#collisions) but changes no answer.
 - `min_length` is at least 1, and passing less panics. Check a number from outside with
   `tiling.MinLength.of(n)`, which returns none if it's too small.
 - Greedy choice can miss the greatest coverage: one long match wins over two shorter ones that it
@@ -142,6 +143,46 @@ An account's time depends only on the number of pairs, as n log n. For half a mi
 pairs, it takes about half as long as finding them, or about as long if a margin has most moves
 take an end.
 
+### Collisions
+A token collides when it has the same hash as one on the other side that it doesn't equal. A few
+such tokens keep the time close to linear. That includes up to three in the trace of a loop, on
+either side and anywhere in it.
+
+**What counts is how many tokens collide, and not how many different words.** With many, the time
+can be quadratic or worse:
+
+| Input | Minimum | Time |
+|-|-:|-:|
+| 900,000 different words, but every 30th is `user` on one side and `User` on the other, with one hash | 1 | 15 s |
+| A million different readings, with every 20th a NaN, against themselves | 1 | 25 to 40 s |
+| 100,000 readings, with one outage of 50,000 NaNs, against themselves | 5 | 10 to 30 s |
+| A loop of four events, 100,000 tokens long, with about 20 changes that the hash doesn't see | 5 | 1 s |
+| The same, with about 200 | 5 | 25 s |
+| 20,000 tokens with a constant hash | 5 | 2 s |
+
+**Have `hash` see every difference that `equal` does.** If `equal` minds case, hash the word as it
+is, with `fnv.hash_64(word)`, and don't fold its case or cut the hash down to a few bits. The renamed
+word then takes under a second.
+
+**A NaN equals nothing, so it collides with every NaN on the other side that has its hash.** If
+there may be many, tag each reading with its side, and hash a NaN by its tag. That gives the same
+pairs, and both inputs above then take under a second. It works for any token that equals nothing.
+
+```stet
+fn compare_readings(left: [F64], right: [F64], min_length: tiling.MinLength) -> tiling.Tiling {
+  // The tags are bits that no number has.
+  tiling.tile(
+    left.map(x => (x, u64.max_value())),
+    right.map(x => (x, u64.max_value() - 1)),
+    min_length,
+    equal: (a, b) => a.0 == b.0,
+    hash: ((x, tag)) => if x.is_nan() { tag } else { (x + 0.0).bits() },
+  )
+}
+```
+
+The rolling hash isn't keyed, so input that's built to collide can be slow too.
+
 ## What's proved
 The claims are on `Tiling`, `tile` and `account` in tiling.stet, and in proved.stet.
 
@@ -193,7 +234,7 @@ Three rules of an account are only tested:
   own claims, of which some are assumed and not proved.
 - Nothing checks that your `hash` agrees with your `equal`.
 - They set no limit on time or memory. Those are only measured, by bench/main.stet, and time is
-  tested by test/collisions.stet and test/large_account.stet.
+  tested as described below.
 
 The build still checks some indexes and sums at run time.
 
@@ -201,14 +242,20 @@ The build still checks some indexes and sums at run time.
 - The pairs and their order are compared with brute force, with good, poor and constant hashes.
   tests/agreement.tests tries all short sequences of two kinds of token, and generated longer ones,
   including with an `equal` that isn't symmetric or isn't transitive. It compares the score too.
+  It also tries loops with a few collisions, under equalities that are drawn at random.
   test/medium.stet tries 3,000 tokens a side (600 with a constant hash), and minimums of up to 150.
 - Inputs of up to a million tokens get their known answers, with perfect hashes and with ones that
   collide (test/large.stet).
 - Up to 1,000 collisions, scattered through drafts of 100,000 tokens or through repeated phrases,
   change no answer and take under 5 s (test/collisions.stet).
+- Loops of 2 to 1,000 events, with up to three collisions anywhere in traces of up to 200,000 tokens,
+  take under 10 s (test/drawn_loops.stet). So do some of a million (test/loops.stet).
+- The advice on NaNs and on a renamed word gives the same pairs, in under 5 s (test/advice.stet).
 - Bytes, words, floats and tokens that can't be copied are tried in tests/examples.tests.
 - Accounts are compared with brute force, which tries every set of pairs, for every order of up to
   six pairs and for generated inputs, with several gaps and margins (tests/account_agreement.tests).
   test/large_account.stet checks the moves of a draft of 800,000 pairs, and the time for half a
   million shuffled ones, with a margin and without.
 - Another project can read and compare a result, and can't build or alter one (test/read_only.sh).
+- Another project's library that passes pairs, spans, accounts, moves and steps builds for Python and
+  Rust, and gives the right answers in Python (test/host_library.sh).
