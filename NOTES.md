@@ -1,12 +1,5 @@
 # Notes
 
-## Open questions
-- Who gets a stretch that two moves could both take? From `a b x c d p q r s t` to
-  `p q r s t a b y c d`, with a gap of 0 and a margin of 1, `x` and `y` come just after move 0 and
-  just before move 1. The ticket's words give them to both, which would break rule 8. I chose the
-  move with the lower number. The other takes nothing at that end, on either side, even if they
-  share only one side's stretch.
-
 ## Rules that must always hold
 1. The two blocks of a pair are equal token for token, and at least as long as my minimum.
 2. No token belongs to two pairs.
@@ -25,12 +18,17 @@
     its last pair's end.
 12. The margin never changes which pairs stayed, which pairs make up each move, or the moves'
     numbers.
+13. Any equality is allowed, so nothing may assume that it's reflexive, symmetric or transitive.
 
 ## Other rules
 - `hash` is called once for each token, and `equal` always gets the left token first.
-- `equal` needn't be reflexive or transitive. A token that equals nothing, such as a NaN, is never
-  paired.
-- A few collisions or NaNs in ordinary input don't make the time quadratic or worse.
+- A token that equals nothing, such as a NaN, is never paired.
+- A few collisions don't make the time quadratic or worse, in ordinary input or in a loop's trace.
+  With up to three, on either side and anywhere in a loop of two or more events, the time grows
+  roughly in step with the length.
+- "A few" counts the tokens that collide, and not the different words. Every NaN counts, and so does
+  every copy of a word that's renamed to one with the same hash. Many may take quadratic time, which
+  the owner has accepted.
 - A `hash` that disagrees with `equal` isn't noticed, and a collision inside a long run of one token
   may be slow. The owner has accepted both.
 - Giving a format to a record that holds a whole `Tiling` is an error at compile time. The owner has
