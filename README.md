@@ -45,8 +45,8 @@ to the run that starts first in `left`, and then to the one that starts first in
 | `account(gap, margin)` | What moved, what stayed and what was edited, as described below. `margin` is 0 if you leave it out. |
 
 You can read and compare a result, but not build or alter one. To write one as JSON or bytes, put
-its three fields in a record of your own. Pairs, spans, accounts, moves and steps are plain data, so
-your own library can pass them to and from another language.
+its three fields in a record of your own. Pairs, spans, accounts, moves and steps are plain data,
+so your own library can pass them to and from another language.
 
 - **Equal tokens must have the same hash,** or their matches can be missed. If `equal` ignores case,
   `hash` has to as well. For floats, 0.0 equals -0.0 but has other bits, so hash `(x + 0.0).bits()`.
@@ -144,9 +144,9 @@ pairs, it takes about half as long as finding them, or about as long if a margin
 take an end.
 
 ### Collisions
-A token collides when it has the same hash as one on the other side that it doesn't equal. A few
-such tokens keep the time close to linear. That includes up to three in the trace of a loop, on
-either side and anywhere in it.
+A token collides when it differs from tokens on the other side in a way that the hash doesn't see.
+A few such tokens keep the time close to linear. That includes up to three in the trace of a loop,
+on either side and anywhere in it.
 
 **What counts is how many tokens collide, and not how many different words.** With many, the time
 can be quadratic or worse:
@@ -161,8 +161,8 @@ can be quadratic or worse:
 | 20,000 tokens with a constant hash | 5 | 2 s |
 
 **Have `hash` see every difference that `equal` does.** If `equal` minds case, hash the word as it
-is, with `fnv.hash_64(word)`, and don't fold its case or cut the hash down to a few bits. The renamed
-word then takes under a second.
+is, with `fnv.hash_64(word)`, and don't fold its case or cut the hash down to a few bits. The
+renamed word then takes under a second.
 
 **A NaN equals nothing, so it collides with every NaN on the other side that has its hash.** If
 there may be many, tag each reading with its side, and hash a NaN by its tag. That gives the same
@@ -248,8 +248,8 @@ The build still checks some indexes and sums at run time.
   collide (test/large.stet).
 - Up to 1,000 collisions, scattered through drafts of 100,000 tokens or through repeated phrases,
   change no answer and take under 5 s (test/collisions.stet).
-- Loops of 2 to 1,000 events, with up to three collisions anywhere in traces of up to 200,000 tokens,
-  take under 10 s (test/drawn_loops.stet). So do some of a million (test/loops.stet).
+- Loops of 2 to 1,000 events, with up to three collisions anywhere in traces of up to 200,000
+  tokens, take under 10 s (test/drawn_loops.stet). So do some of a million (test/loops.stet).
 - The advice on NaNs and on a renamed word gives the same pairs, in under 5 s (test/advice.stet).
 - Bytes, words, floats and tokens that can't be copied are tried in tests/examples.tests.
 - Accounts are compared with brute force, which tries every set of pairs, for every order of up to
@@ -257,5 +257,5 @@ The build still checks some indexes and sums at run time.
   test/large_account.stet checks the moves of a draft of 800,000 pairs, and the time for half a
   million shuffled ones, with a margin and without.
 - Another project can read and compare a result, and can't build or alter one (test/read_only.sh).
-- Another project's library that passes pairs, spans, accounts, moves and steps builds for Python and
-  Rust, and gives the right answers in Python (test/host_library.sh).
+- Another project's library that passes pairs, spans, accounts, moves and steps builds for Python
+  and Rust, and gives the right answers in Python (test/host_library.sh).
