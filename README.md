@@ -153,7 +153,7 @@ can be quadratic or worse:
 
 | Input | Minimum | Time |
 |-|-:|-:|
-| 900,000 different words, but every 30th is `user` on one side and `User` on the other, with one hash | 1 | 15 s |
+| 900,000 different words, but every 30th is `user` on one side and `User` on the other, with one hash | 1 | 15 to 20 s |
 | A million different readings, with every 20th a NaN, against themselves | 1 | 25 to 40 s |
 | 100,000 readings, with one outage of 50,000 NaNs, against themselves | 5 | 10 to 30 s |
 | A loop of four events, 100,000 tokens long, with about 20 changes that the hash doesn't see | 5 | 1 s |
