@@ -68,6 +68,7 @@ pub fn first_possible_row<T>(
       end = follow(row, column, end, cells, mismatches, left, right, equal)
     }
 
+    // Every other open cell carries on a diagonal that was followed from an earlier row.
     prove every column in 0..cells.columns.size {
       is_clear(row, column, end, cells, left, right, equal)
     } by {
@@ -109,7 +110,8 @@ fn follow<T>(
       and are_in_step(cells.columns, column, column + steps)
       and cells.suits(column + steps, cells.rows[row + steps].fingerprint) {
     decreases end - row - steps
-    invariant 0 <= steps <= left.size - row + cells.size
+
+    // Each cell that it has jumped over lines up the two tokens that differed.
     invariant is_clear(row, column, row + steps, cells, left, right, equal)
 
     pair = cells.pair(row + steps, column + steps)
@@ -180,8 +182,4 @@ proof fn stays_clear<T: Exact>(
   require carries_on(cells, column, cells.rows[row - 1].fingerprint)
   require is_clear(row - 1, column - 1, end, cells, left, right, equal)
   claim is_clear(row, column, end, cells, left, right, equal)
-
-  prove every last in row..end {
-    if is_unbroken(row, column, last, cells) { is_unbroken(row - 1, column - 1, last, cells) }
-  }
 }

@@ -97,7 +97,6 @@ pub fn Round.plausible_left<T>(
   cells = @grid(right_paired)
   var sweep = Sweep.new(cells), kept = List<Window>(), trusted_until = 0, next_row = 0
   for at, window in @left {
-    invariant kept.size <= at and every earlier in kept { @left[..at].has(earlier) }
     invariant cells.is_indexed_by(sweep.copies)
       and cells.is_barren(at, next_row, left, right, equal)
     invariant every done in 0..at {

@@ -60,7 +60,6 @@ pub inline fn Sweep.first_match<T>(
   edit columns = @copies.get(cells.rows[row].fingerprint) else return :none_before(row + 1)
   var found: Size? = none, paired_from = columns.size
   for at, column in reverse columns {
-    invariant found is none and paired_from <= columns.size
     invariant every tried in columns[at..] { not cells.matches(row, tried, left, right, equal) }
 
     if not cells.is_free(column) {
