@@ -1,12 +1,12 @@
 // Accounts that were worked out by hand.
 import fnv
-import tiling { Account, Gap, Margin, Span, Step, Tiling }
+import tiling { Account, Gap, Margin, MinLength, Pair, Span, Step, Tiling }
 
-fn tile_words(left: Str, right: Str) -> Tiling {
+fn tile_words(left: Str, right: Str, min_length: MinLength = 2) -> Tiling {
   tiling.tile(
     left.words().list(),
     right.words().list(),
-    2,
+    min_length,
     (a, b) => a == b,
     word => fnv.hash_64(word),
   )
@@ -92,6 +92,40 @@ test "with no pairs, everything is deleted or inserted" {
   expect account_of("", "", 0) == Account { moves: [], steps: [] }
 }
 
+test "against an empty side, the other is one step" {
+  deleted = tile_words("a b", "", min_length: 1).account(0)
+  expect moves_of(deleted) == [] and steps_of(deleted) == "deleted 0..2"
+  inserted = tile_words("", "a b", min_length: 1).account(0)
+  expect moves_of(inserted) == [] and steps_of(inserted) == "inserted 0..2"
+}
+
+test "a word can move and keep its position" {
+  found = tile_words("a b c", "c b a", min_length: 1)
+  expect found.pairs == [
+    Pair { left: 0, right: 2, size: 1 },
+    Pair { left: 1, right: 1, size: 1 },
+    Pair { left: 2, right: 0, size: 1 },
+  ]
+  expect found.similarity() == 1.0
+
+  account = found.account(0)
+  expect moves_of(account) == ["1..2/1..2: kept 1..2/1..2", "2..3/0..1: kept 2..3/0..1"]
+  expect steps_of(account) == "in 0..1 #1, in 1..2 #0, kept 0..1/2..3, out 1..2 #0, out 2..3 #1"
+}
+
+test "a NaN inside a moved passage is an edit" {
+  passage = [1.0, 2.0, 0.0 / 0.0, 3.0, 4.0]
+  rest = [5.0, 6.0, 7.0, 8.0, 9.0]
+  found = tiling.tile(passage[..] + rest, rest[..] + passage, 2, (a, b) => a == b, x => x.bits())
+  expect found.pairs == [
+    Pair { left: 5, right: 0, size: 5 },
+    Pair { left: 0, right: 5, size: 2 },
+    Pair { left: 3, right: 8, size: 2 },
+  ]
+  expect moves_of(found.account(1))
+    == ["0..5/5..10: kept 0..2/5..7, deleted 2..3, inserted 7..8, kept 3..5/8..10"]
+}
+
 test "a result can be asked again with another gap" {
   found = tile_words("a b x c d p q r s t", "p q r s t a b y z c d")
   first = found.account(2)
@@ -154,6 +188,14 @@ test "a move with edits at both ends and in the middle" {
     + "kept 4..6/10..12, deleted 6..7, inserted 12..13"
   expect moves_of(account) == ["0..7/5..13: {own_steps}"]
   expect steps_of(account) == "out 0..7 #0, kept 7..12/0..5, in 5..13 #0"
+}
+
+test "the largest gap and margin together" {
+  found = tile_words("u v a b x c d p q r s t", "p q r s t w a b c d")
+  account = found.account(gap: Int.max_value(), margin: Int.max_value())
+  own_steps = "deleted 0..2, inserted 5..6, kept 2..4/6..8, deleted 4..5, kept 5..7/8..10"
+  expect moves_of(account) == ["0..7/5..10: {own_steps}"]
+  expect steps_of(account) == "out 0..7 #0, kept 7..12/0..5, in 5..10 #0"
 }
 
 test "what stayed takes nothing" {

@@ -102,6 +102,32 @@ test "the README's hash for floats pairs the two zeros" {
   expect found.pairs == [Pair { left: 0, right: 0, size: 2 }]
 }
 
+// Adds 256 to some tokens of the right side, which the hash doesn't see.
+fn tile_with_collisions(tokens: [Int], changed: [Int], min_length: MinLength) -> Tiling {
+  right = List.filled_by(tokens.size, at => tokens[at] + if changed.has(at) { 256 } else { 0 })
+  tiling.tile(tokens, right, min_length, (a, b) => a == b, token => u64.wrap(token % 256))
+}
+
+test "a collision cuts a run of one token in two" {
+  found = tile_with_collisions(List.filled(1000, 1), changed: [500], min_length: 5)
+  expect found.pairs
+    == [Pair { left: 0, right: 0, size: 500 }, Pair { left: 500, right: 501, size: 499 }]
+  expect found.left_unmatched == [Span { start: 999, end: 1000 }]
+  expect found.right_unmatched == [Span { start: 500, end: 501 }]
+}
+
+test "collisions cut a loop into long and short blocks" {
+  found =
+    tile_with_collisions(List.filled_by(20, at => at % 2 + 1), changed: [8, 18], min_length: 1)
+  expect found.pairs == [
+    Pair { left: 1, right: 9, size: 9 },
+    Pair { left: 10, right: 0, size: 8 },
+    Pair { left: 19, right: 19, size: 1 },
+  ]
+  expect found.left_unmatched == [Span { start: 0, end: 1 }, Span { start: 18, end: 19 }]
+  expect found.right_unmatched == [Span { start: 8, end: 9 }, Span { start: 18, end: 19 }]
+}
+
 test "one NaN among many readings doesn't hold up the rest" {
   readings = List.filled_by(20_000, at => if at == 8000 { 0.0 / 0.0 } else { F64(at) })
   found = tiling.tile(readings, readings, 5, (a, b) => a == b, reading => reading.bits())
