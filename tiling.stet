@@ -8,6 +8,7 @@ import ./src/chain
 import ./src/greedy
 import ./src/mismatches { Mismatches }
 import ./src/search { Search }
+import ./src/sides
 import ./src/spans
 import ./src/steps
 

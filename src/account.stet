@@ -4,7 +4,8 @@ import ./board
 import ./chain
 import ./ends { Edit, Taken }
 import ./layout { Layout }
-import ./steps { Place, Side, Stretch }
+import ./sides { Side, span_of }
+import ./steps { Place, Stretch }
 
 part proofs/account, proofs/margin
 
@@ -242,8 +243,4 @@ spec fn unmatched_from(at: Int, toward: End, side: Side, pairs: [Pair], size: In
 
 spec fn is_paired(at: Int, side: Side, pairs: [Pair]) -> Bool {
   any pair in pairs { side.start_of(pair) <= at < side.end_of(pair) }
-}
-
-pub spec fn span_of(move: Move, side: Side) -> Span {
-  if side == :left { move.left } else { move.right }
 }

@@ -82,8 +82,8 @@ pub spec fn Account.obeys_margin(
 // The move spans from its first pair's start to its last pair's end.
 pub spec fn Move.takes_nothing(self) -> Bool {
   kept = steps.kept_in(@steps)
-  kept.size > 0 and every side: steps.Side {
-    account.span_of(self, side).start == side.start_of(kept[0])
-      and account.span_of(self, side).end == side.end_of(kept[kept.size - 1])
+  kept.size > 0 and every side: sides.Side {
+    sides.span_of(self, side).start == side.start_of(kept[0])
+      and sides.span_of(self, side).end == side.end_of(kept[kept.size - 1])
   }
 }

@@ -1,7 +1,7 @@
 // Puts the pairs in order of position.
 import ../tiling { Pair }
 import ./board
-import ./steps { Side }
+import ./sides { Side }
 
 part proofs/layout
 

@@ -9,7 +9,7 @@ import ./board { Board }
 import ./mismatches { Mismatches }
 import ./rolling { Prefixes }
 import ./rounds { Round }
-import ./sieve { Side, Stretches }
+import ./sieve { Sequence, Stretches }
 
 // No match that's left is longer than `longest`.
 pub type Search {
@@ -88,43 +88,45 @@ pub fn Search.next_round<T>(
     }
   }
 
-  left_side = Side { prefixes: @left, is_paired: paired.left_paired }
-  right_side = Side { prefixes: @right, is_paired: paired.right_paired }
+  left_sequence = Sequence { prefixes: @left, is_paired: paired.left_paired }
+  right_sequence = Sequence { prefixes: @right, is_paired: paired.right_paired }
   pair_count = paired.pairs.size
   while @levels.pop() is some(level) {
     // Each pass either lowers the limit or adds a level that's closer to it.
     decreases (@longest, @longest - (@levels.last()?.stretches.size else 0))
     invariant @longest <= old @longest
     invariant if missed_nothing {
-      all_miss_nothing(@levels, left_side, right_side, left, right, equal) and every pair: Pair {
-        if @longest < pair.size <= old @longest {
-          not sieve.is_open(pair, left_side, right_side, left, right, equal)
+      all_miss_nothing(@levels, left_sequence, right_sequence, left, right, equal)
+        and every pair: Pair {
+          if @longest < pair.size <= old @longest {
+            not sieve.is_open(pair, left_sequence, right_sequence, left, right, equal)
+          }
         }
-      }
     }
 
     size = level.stretches.size
     var stretches = if level.pair_count == pair_count {
       take level.stretches
     } else {
-      level.stretches.sift(size, left_side, right_side)
+      level.stretches.sift(size, left_sequence, right_sequence)
     }
 
     // Confirming is much slower than sifting, so it waits until the fingerprints have been wrong.
     is_confirmed = mismatches.any_found()
     if is_confirmed and not (level.is_confirmed and level.pair_count == pair_count) {
       // allow(slow-guard): Checking that the stretches fit is far quicker than confirming them.
-      stretches = stretches.confirm(left_side, right_side, edit mismatches, left, right, equal)
+      stretches =
+        stretches.confirm(left_sequence, right_sequence, edit mismatches, left, right, equal)
     }
 
     @longest = min(@longest, stretches.longest_possible())
     if @longest == size {
       @longest -= 1
-      return stretches.round(left_side, right_side)
+      return stretches.round(left_sequence, right_sequence)
     }
 
     if @longest > size {
-      longer = stretches.sift(size_between(size, @longest), left_side, right_side)
+      longer = stretches.sift(size_between(size, @longest), left_sequence, right_sequence)
       @levels.push(Level { stretches, pair_count, is_confirmed })
       @levels.push(Level { stretches: longer, pair_count })
     }
@@ -146,7 +148,7 @@ fn size_between(low: Size, high: Size) -> Size {
 // The claims are written in terms of these definitions.
 
 pub spec fn Search.is_candidate(self, pair: Pair, paired: Board) -> Bool {
-  sieve.is_candidate(pair, @left_side(paired), @right_side(paired))
+  sieve.is_candidate(pair, @left_sequence(paired), @right_sequence(paired))
 }
 
 pub spec fn Search.is_open<T: Exact>(
@@ -157,7 +159,7 @@ pub spec fn Search.is_open<T: Exact>(
   right: [T],
   equal: fn(T, T) -> Bool,
 ) -> Bool {
-  sieve.is_open(pair, @left_side(paired), @right_side(paired), left, right, equal)
+  sieve.is_open(pair, @left_sequence(paired), @right_sequence(paired), left, right, equal)
 }
 
 pub spec fn Search.holds_every_candidate(self, paired: Board) -> Bool {
@@ -175,7 +177,7 @@ pub spec fn Search.misses_nothing<T: Exact>(
   right: [T],
   equal: fn(T, T) -> Bool,
 ) -> Bool {
-  all_miss_nothing(@levels, @left_side(paired), @right_side(paired), left, right, equal)
+  all_miss_nothing(@levels, @left_sequence(paired), @right_sequence(paired), left, right, equal)
 }
 
 // Pairing more tokens makes no new candidates.
@@ -195,19 +197,19 @@ pub proof fn still_misses_nothing<T: Exact>(
   }
 }
 
-spec fn Search.left_side(self, paired: Board) -> Side {
-  Side { prefixes: @left, is_paired: paired.left_paired }
+spec fn Search.left_sequence(self, paired: Board) -> Sequence {
+  Sequence { prefixes: @left, is_paired: paired.left_paired }
 }
 
-spec fn Search.right_side(self, paired: Board) -> Side {
-  Side { prefixes: @right, is_paired: paired.right_paired }
+spec fn Search.right_sequence(self, paired: Board) -> Sequence {
+  Sequence { prefixes: @right, is_paired: paired.right_paired }
 }
 
 // Each level holds all of the open matches that reach its size.
 spec fn all_miss_nothing<T: Exact>(
   levels: [Level],
-  left_side: Side,
-  right_side: Side,
+  left_sequence: Sequence,
+  right_sequence: Sequence,
   left: [T],
   right: [T],
   equal: fn(T, T) -> Bool,
@@ -215,7 +217,7 @@ spec fn all_miss_nothing<T: Exact>(
   every level in levels {
     every pair: Pair {
       if pair.size >= level.stretches.size
-          and sieve.is_open(pair, left_side, right_side, left, right, equal) {
+          and sieve.is_open(pair, left_sequence, right_sequence, left, right, equal) {
         level.stretches.hold(pair)
       }
     }

@@ -7,9 +7,9 @@ import ./rounds { Round, Window, are_in_order, has_window, is_free }
 part proofs/sieve
 
 // One of the two sequences, as the search sees it.
-pub data Side { prefixes: read Prefixes, is_paired: [Bool] }
+pub data Sequence { prefixes: read Prefixes, is_paired: [Bool] }
 
-pub fn Side.size(self) -> Size { min(@is_paired.size, @prefixes.size()) }
+pub fn Sequence.size(self) -> Size { min(@is_paired.size, @prefixes.size()) }
 
 // Every match of `size` tokens or more lies inside one of the left stretches and one of the right
 // ones. That stays true as tokens get paired. Neighboring stretches may overlap, by less than
@@ -36,7 +36,7 @@ pub fn Stretches.fit(self, left_size: Int, right_size: Int) -> Bool {
 
 // Returns the stretches for the same size or a larger one. They keep only the unpaired windows
 // whose fingerprint seems to be on the other side too.
-pub fn Stretches.sift(self, size: Size, left: Side, right: Side) -> Stretches {
+pub fn Stretches.sift(self, size: Size, left: Sequence, right: Sequence) -> Stretches {
   require size >= @size, @fit(left.size(), right.size())
   claim result.size == size and result.fit(left.size(), right.size())
   claim every pair: Pair {
@@ -111,28 +111,28 @@ pub fn Stretches.sift(self, size: Size, left: Side, right: Side) -> Stretches {
 // that the hash can't tell apart would seem to match at every size, and each would get a round.
 pub fn Stretches.confirm<T>(
   self,
-  left_side: Side,
-  right_side: Side,
+  left_sequence: Sequence,
+  right_sequence: Sequence,
   edit mismatches: Mismatches,
   left: [T],
   right: [T],
   equal: pure fn(T, T) -> Bool,
 ) -> Stretches {
-  require left_side.size() == left.size, right_side.size() == right.size
+  require left_sequence.size() == left.size, right_sequence.size() == right.size
   require @fit(left.size, right.size)
   claim result.size == @size and result.fit(left.size, right.size)
   claim every pair: Pair {
     if pair.size >= @size
-        and is_open(pair, left_side, right_side, left, right, equal)
+        and is_open(pair, left_sequence, right_sequence, left, right, equal)
         and @hold(pair) {
       result.hold(pair)
     }
   }
 
-  windows = @round(left_side, right_side)
-    .plausible_left(right_side.is_paired, edit mismatches, left, right, equal)
+  windows = @round(left_sequence, right_sequence)
+    .plausible_left(right_sequence.is_paired, edit mismatches, left, right, equal)
   kept = Stretches { size: @size, left: stretches_of(windows, @size), right: copy @right }
-  proof longer_matches_are_held(self, kept, left_side, right_side, left, right, equal)
+  proof longer_matches_are_held(self, kept, left_sequence, right_sequence, left, right, equal)
   kept
 }
 
@@ -169,7 +169,7 @@ fn longest_of(stretches: [Span], at_least: Size) -> Size {
 }
 
 // Returns the round that tries the stretches' unpaired windows.
-pub fn Stretches.round(self, left: Side, right: Side) -> Round {
+pub fn Stretches.round(self, left: Sequence, right: Sequence) -> Round {
   require @fit(left.size(), right.size())
   claim result.size == @size and result.is_in_order()
   claim result.fits(left.size(), right.size())
@@ -182,7 +182,7 @@ pub fn Stretches.round(self, left: Side, right: Side) -> Round {
   Round { size: @size, left: left.windows_in(@left, @size), right: right.windows_in(@right, @size) }
 }
 
-fn Side.windows_in(self, stretches: [Span], size: Size) -> List<Window> {
+fn Sequence.windows_in(self, stretches: [Span], size: Size) -> List<Window> {
   proved require size > 0, are_staggered(stretches, size), all_end_by(stretches, @size())
   claim are_in_order(result) and @all_listed(result, stretches, size)
   claim rounds.all_fit(result, size, @size())
@@ -203,7 +203,7 @@ fn Side.windows_in(self, stretches: [Span], size: Size) -> List<Window> {
 type Visited = ProofOnly<List<Window>>
 
 // Visits each unpaired window that lies inside one of the stretches, in order of position.
-fn Side.each_window(
+fn Sequence.each_window(
   self,
   stretches: [Span],
   width: Width,
@@ -300,7 +300,7 @@ fn bits_of(fingerprint: u64) -> u64 {
 
 // A candidate is as close to a match as hashes can tell: two unpaired blocks whose tokens have the
 // same hashes.
-pub spec fn is_candidate(pair: Pair, left: Side, right: Side) -> Bool {
+pub spec fn is_candidate(pair: Pair, left: Sequence, right: Sequence) -> Bool {
   left.is_unpaired(pair.left, pair.size)
     and right.is_unpaired(pair.right, pair.size)
     and left.prefixes.hashes[pair.left..pair.left + pair.size]
@@ -310,13 +310,13 @@ pub spec fn is_candidate(pair: Pair, left: Side, right: Side) -> Bool {
 // An open match is a candidate whose tokens really are equal.
 pub spec fn is_open<T: Exact>(
   pair: Pair,
-  left_side: Side,
-  right_side: Side,
+  left_sequence: Sequence,
+  right_sequence: Sequence,
   left: [T],
   right: [T],
   equal: fn(T, T) -> Bool,
 ) -> Bool {
-  is_candidate(pair, left_side, right_side) and pair.is_match(left, right, equal)
+  is_candidate(pair, left_sequence, right_sequence) and pair.is_match(left, right, equal)
 }
 
 pub spec fn Stretches.hold(self, pair: Pair) -> Bool {
@@ -330,23 +330,23 @@ spec fn are_staggered(stretches: [Span], size: Int) -> Bool {
   }
 }
 
-spec fn Side.all_listed(self, windows: [Window], stretches: [Span], size: Int) -> Bool {
+spec fn Sequence.all_listed(self, windows: [Window], stretches: [Span], size: Int) -> Bool {
   every start: Size {
     if @offers(stretches, start, size) { has_window(windows, start, @fingerprint(start, size)) }
   }
 }
 
-spec fn Side.offers(self, stretches: [Span], start: Int, size: Int) -> Bool {
+spec fn Sequence.offers(self, stretches: [Span], start: Int, size: Int) -> Bool {
   @is_unpaired(start, size) and encloses(stretches, start, size)
 }
 
-spec fn Side.fingerprint(self, start: Int, size: Int) -> u64 {
+spec fn Sequence.fingerprint(self, start: Int, size: Int) -> u64 {
   require @is_unpaired(start, size)
 
   u64(fingerprint_of(@prefixes.hashes[start..start + size]))
 }
 
-pub spec fn Side.is_unpaired(self, start: Int, size: Int) -> Bool {
+pub spec fn Sequence.is_unpaired(self, start: Int, size: Int) -> Bool {
   0 <= start < start + size <= min(@is_paired.size, @prefixes.hashes.size)
     and every at in start..start + size { not @is_paired[at] }
 }

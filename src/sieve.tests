@@ -11,8 +11,8 @@ fn sifted(left: Str, right: Str, size: Size, left_paired: [Size] = []) -> Stretc
 
   whole.sift(
     size,
-    Side { prefixes: left_prefixes, is_paired: left_marks },
-    Side { prefixes: right_prefixes, is_paired: right_marks },
+    Sequence { prefixes: left_prefixes, is_paired: left_marks },
+    Sequence { prefixes: right_prefixes, is_paired: right_marks },
   )
 }
 
@@ -43,10 +43,10 @@ test "confirming drops a collision, unless it overlaps a match" {
   right = "abcYdefgYhi".bytes
   prefixes = Prefixes.of(left, letter => u64(letter))  // It stands for both, as if X and Y collide.
   marks = List.filled(left.size, false)
-  side = Side { prefixes, is_paired: marks }
+  sequence = Sequence { prefixes, is_paired: marks }
   var mismatches = Mismatches.new()
   stretches = Stretches.whole(4, left.size, right.size)
-    .confirm(side, side, edit mismatches, left, right, (a, b) => a == b)
+    .confirm(sequence, sequence, edit mismatches, left, right, (a, b) => a == b)
   expect stretches.left == [Span { start: 4, end: 11 }]
   expect mismatches.any_found()
 }

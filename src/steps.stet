@@ -1,6 +1,7 @@
 // Lists what happened to each stretch of tokens, in reading order.
 import ../tiling { Pair, Span, Step }
 import ./chain
+import ./sides { Side }
 
 part proofs/steps
 
@@ -61,8 +62,6 @@ pub fn list(kept: [Pair], left: Stretch, right: Stretch) -> List<Step> {
   steps
 }
 
-pub type Side = left | right
-
 // How far one side has been read: up to the token `at`, and the move `next_move`.
 type Cursor { side: Side, at: Size, next_move: Size = 0 }
 
@@ -81,8 +80,8 @@ fn Cursor.read_to(edit self, end: Size, stretch: Stretch, edit steps: List<Step>
     invariant only_read(@side, old steps, steps)
 
     @read_unmatched_to(place.span.start, edit steps)
-    proof one_more(steps, @side.moved(place))
-    steps.push(@side.moved(place))
+    proof one_more(steps, moved_step(@side, place))
+    steps.push(moved_step(@side, place))
     @at = place.span.end
     @next_move += 1
   }
@@ -95,27 +94,21 @@ fn Cursor.read_unmatched_to(edit self, end: Size, edit steps: List<Step>) {
   claim tokens_in(steps, @side) == tokens_in(old steps, @side) + range_list(old @at, end)
   claim moves_in(steps, @side) == moves_in(old steps, @side)
 
-  if @at < end { steps.push(@side.unmatched(Span { start: @at, end })) }
+  if @at < end { steps.push(unmatched_step(@side, Span { start: @at, end })) }
   @at = end
 }
 
-table Side.unmatched(self, span: Span) -> Step {
+table unmatched_step(side: Side, span: Span) -> Step {
   :left  | _ => :deleted(span)
   :right | _ => :inserted(span)
 }
 
-table Side.moved(self, place: Place) -> Step {
+table moved_step(side: Side, place: Place) -> Step {
   :left  | _ => :moved_out(place.span, place.number)
   :right | _ => :moved_in(place.span, place.number)
 }
 
 // The claims are written in terms of these definitions.
-
-pub spec fn Side.start_of(self, pair: Pair) -> Int {
-  if self == :left { pair.left } else { pair.right }
-}
-
-pub spec fn Side.end_of(self, pair: Pair) -> Int { @start_of(pair) + pair.size }
 
 // The steps' spans on that side, read in order, give every token of `whole` once and in order.
 pub spec fn read_all_of(steps: [Step], side: Side, whole: Span) -> Bool {

@@ -2,7 +2,12 @@
 part of sieve
 
 // Each window of a longer candidate is a candidate itself.
-proof fn longer_candidates_are_held(before: Stretches, kept: Stretches, left: Side, right: Side) {
+proof fn longer_candidates_are_held(
+  before: Stretches,
+  kept: Stretches,
+  left: Sequence,
+  right: Sequence,
+) {
   spec size = kept.size
 
   require every pair: Pair {
@@ -33,8 +38,8 @@ proof fn longer_candidates_are_held(before: Stretches, kept: Stretches, left: Si
 proof fn longer_matches_are_held<T: Exact>(
   before: Stretches,
   kept: Stretches,
-  left_side: Side,
-  right_side: Side,
+  left_sequence: Sequence,
+  right_sequence: Sequence,
   left: [T],
   right: [T],
   equal: fn(T, T) -> Bool,
@@ -44,7 +49,7 @@ proof fn longer_matches_are_held<T: Exact>(
   require kept.right == before.right
   require every pair: Pair {
     if pair.size == size
-        and is_open(pair, left_side, right_side, left, right, equal)
+        and is_open(pair, left_sequence, right_sequence, left, right, equal)
         and before.hold(pair) {
       encloses(kept.left, pair.left, size)
     }
@@ -52,7 +57,7 @@ proof fn longer_matches_are_held<T: Exact>(
 
   claim every pair: Pair {
     if pair.size >= size
-        and is_open(pair, left_side, right_side, left, right, equal)
+        and is_open(pair, left_sequence, right_sequence, left, right, equal)
         and before.hold(pair) {
       kept.hold(pair)
     }
@@ -61,7 +66,8 @@ proof fn longer_matches_are_held<T: Exact>(
       encloses(kept.left, pair.left + offset, size)
     } by {
       window = Pair { left: pair.left + offset, right: pair.right + offset, size }
-      prove is_open(window, left_side, right_side, left, right, equal) and before.hold(window)
+      prove is_open(window, left_sequence, right_sequence, left, right, equal)
+        and before.hold(window)
     }
 
     windows_share_a_stretch(kept.left, size, pair.left, pair.size)
