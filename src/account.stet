@@ -5,7 +5,7 @@ import ./chain
 import ./ends { Edit, Taken }
 import ./layout { Layout }
 import ./sides { Side, span_of }
-import ./steps { Place, Stretch }
+import ./steps { Place, Section }
 
 part proofs/account, proofs/margin
 
@@ -45,8 +45,8 @@ pub fn of_pairs(
   prove every pair in ordered.pairs { pair.fits(left_size, right_size) }
   main_steps = steps.list(
     kept,
-    Stretch { whole: Span { start: 0, end: left_size }, moves: moved_out },
-    Stretch { whole: Span { start: 0, end: right_size }, moves: moved_in },
+    Section { whole: Span { start: 0, end: left_size }, moves: moved_out },
+    Section { whole: Span { start: 0, end: right_size }, moves: moved_in },
   )
 
   Account { moves, steps: main_steps }
@@ -155,7 +155,7 @@ fn move_of(pairs: [Pair], before: Edit, after: Edit) -> Move {
   left = Span { start: first.left - before.left, end: last.left + last.size + after.left }
   right = Span { start: first.right - before.right, end: last.right + last.size + after.right }
   own_steps =
-    steps.list(pairs, Stretch { whole: left, moves: [] }, Stretch { whole: right, moves: [] })
+    steps.list(pairs, Section { whole: left, moves: [] }, Section { whole: right, moves: [] })
   Move { left, right, steps: own_steps }
 }
 

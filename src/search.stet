@@ -1,7 +1,7 @@
 // Finds the sizes at which there are matches, from the longest down.
 //
 // It's a binary search on the size that keeps what it learns. Each level of a stack holds the
-// stretches that survived a sieve at some size, and the next level sifts only those, at a larger
+// regions that survived a sieve at some size, and the next level sifts only those, at a larger
 // one. So a passage is looked at only a few times, however many other sizes get a round. Once
 // fingerprints have collided, each level is also confirmed with `equal`.
 import ../tiling { Pair }
@@ -9,7 +9,7 @@ import ./board { Board }
 import ./mismatches { Mismatches }
 import ./rolling { Prefixes }
 import ./rounds { Round }
-import ./sieve { Sequence, Stretches }
+import ./sieve { Sequence, Regions }
 
 // No match that's left is longer than `longest`.
 pub type Search {
@@ -19,19 +19,19 @@ pub type Search {
   pub readonly min_length: Int,
   pub readonly longest: Size,
 }
-  claim every level in @levels { @min_length <= level.stretches.size <= @longest }
+  claim every level in @levels { @min_length <= level.regions.size <= @longest }
   claim are_rising(@levels)
-  claim every level in @levels { level.stretches.fit(@left.hashes.size, @right.hashes.size) }
-  claim every depth, level in @levels { depth < level.stretches.size }
+  claim every level in @levels { level.regions.fit(@left.hashes.size, @right.hashes.size) }
+  claim every depth, level in @levels { depth < level.regions.size }
   claim if @levels.first() is some(level) {
-    level.stretches.size == @min_length
+    level.regions.size == @min_length
   } else {
     @longest < @min_length
   }
 
-// pair_count is how many pairs there were when the stretches were sifted, or none if they never
+// pair_count is how many pairs there were when the regions were sifted, or none if they never
 // were. A new pair may take the only real match, so they then need confirming again too.
-type Level { stretches: Stretches, pair_count: Size?, is_confirmed: Bool = false }
+type Level { regions: Regions, pair_count: Size?, is_confirmed: Bool = false }
 
 pub fn Search.new<T>(left: [T], right: [T], min_length: Int, hash: pure fn(T) -> u64) -> Search {
   require min_length >= 1
@@ -42,8 +42,8 @@ pub fn Search.new<T>(left: [T], right: [T], min_length: Int, hash: pure fn(T) ->
   longest = min(left.size, right.size)
   var levels = List<Level>()
   if min_length <= longest {
-    whole = Stretches.whole(min_length, left.size, right.size)
-    levels.push(Level { stretches: whole, pair_count: none })
+    whole = Regions.whole(min_length, left.size, right.size)
+    levels.push(Level { regions: whole, pair_count: none })
   }
 
   Search {
@@ -93,7 +93,7 @@ pub fn Search.next_round<T>(
   pair_count = paired.pairs.size
   while @levels.pop() is some(level) {
     // Each pass either lowers the limit or adds a level that's closer to it.
-    decreases (@longest, @longest - (@levels.last()?.stretches.size else 0))
+    decreases (@longest, @longest - (@levels.last()?.regions.size else 0))
     invariant @longest <= old @longest
     invariant if missed_nothing {
       all_miss_nothing(@levels, left_sequence, right_sequence, left, right, equal)
@@ -104,31 +104,30 @@ pub fn Search.next_round<T>(
         }
     }
 
-    size = level.stretches.size
-    var stretches = if level.pair_count == pair_count {
-      take level.stretches
+    size = level.regions.size
+    var regions = if level.pair_count == pair_count {
+      take level.regions
     } else {
-      level.stretches.sift(size, left_sequence, right_sequence)
+      level.regions.sift(size, left_sequence, right_sequence)
     }
 
     // Confirming is much slower than sifting, so it waits until the fingerprints have been wrong.
     is_confirmed = mismatches.any_found()
     if is_confirmed and not (level.is_confirmed and level.pair_count == pair_count) {
-      // allow(slow-guard): Checking that the stretches fit is far quicker than confirming them.
-      stretches =
-        stretches.confirm(left_sequence, right_sequence, edit mismatches, left, right, equal)
+      // allow(slow-guard): Checking that the regions fit is far quicker than confirming them.
+      regions = regions.confirm(left_sequence, right_sequence, edit mismatches, left, right, equal)
     }
 
-    @longest = min(@longest, stretches.longest_possible())
+    @longest = min(@longest, regions.longest_possible())
     if @longest == size {
       @longest -= 1
-      return stretches.round(left_sequence, right_sequence)
+      return regions.round(left_sequence, right_sequence)
     }
 
     if @longest > size {
-      longer = stretches.sift(size_between(size, @longest), left_sequence, right_sequence)
-      @levels.push(Level { stretches, pair_count, is_confirmed })
-      @levels.push(Level { stretches: longer, pair_count })
+      longer = regions.sift(size_between(size, @longest), left_sequence, right_sequence)
+      @levels.push(Level { regions, pair_count, is_confirmed })
+      @levels.push(Level { regions: longer, pair_count })
     }
   }
 
@@ -165,7 +164,7 @@ pub spec fn Search.is_open<T: Exact>(
 pub spec fn Search.holds_every_candidate(self, paired: Board) -> Bool {
   every level in @levels {
     every pair: Pair {
-      if @is_candidate(pair, paired) { level.stretches.hold(pair) }
+      if @is_candidate(pair, paired) { level.regions.hold(pair) }
     }
   }
 }
@@ -216,9 +215,9 @@ spec fn all_miss_nothing<T: Exact>(
 ) -> Bool {
   every level in levels {
     every pair: Pair {
-      if pair.size >= level.stretches.size
+      if pair.size >= level.regions.size
           and sieve.is_open(pair, left_sequence, right_sequence, left, right, equal) {
-        level.stretches.hold(pair)
+        level.regions.hold(pair)
       }
     }
   }
@@ -226,6 +225,6 @@ spec fn all_miss_nothing<T: Exact>(
 
 spec fn are_rising(levels: [Level]) -> Bool {
   every upper in 0..levels.size {
-    every lower in 0..upper { levels[lower].stretches.size < levels[upper].stretches.size }
+    every lower in 0..upper { levels[lower].regions.size < levels[upper].regions.size }
   }
 }

@@ -1,4 +1,4 @@
-// Narrows a sequence down to the stretches where a match of some size could still be.
+// Narrows a sequence down to the regions where a match of some size could still be.
 import ../tiling { Pair, Span }
 import ./mismatches { Mismatches }
 import ./rolling { Prefixes, Width, fingerprint_of }
@@ -11,32 +11,31 @@ pub data Sequence { prefixes: read Prefixes, is_paired: [Bool] }
 
 pub fn Sequence.size(self) -> Size { min(@is_paired.size, @prefixes.size()) }
 
-// Every match of `size` tokens or more lies inside one of the left stretches and one of the right
-// ones. That stays true as tokens get paired. Neighboring stretches may overlap, by less than
+// Every match of `size` tokens or more lies inside one of the left regions and one of the right
+// ones. That stays true as tokens get paired. Neighboring regions may overlap, by less than
 // `size`.
-pub type Stretches { pub readonly size: Size, left: List<Span>, right: List<Span> } where size > 0
+pub type Regions { pub readonly size: Size, left: List<Span>, right: List<Span> } where size > 0
   claim are_staggered(@left, @size) and are_staggered(@right, @size)
 
-// Returns all of each sequence, as one stretch.
-pub fn Stretches.whole(size: Size, left_size: Size, right_size: Size) -> Stretches {
+// Returns all of each sequence, as one region.
+pub fn Regions.whole(size: Size, left_size: Size, right_size: Size) -> Regions {
   require size > 0
 
-  Stretches {
+  Regions {
     size,
     left: [Span { start: 0, end: left_size }],
     right: [Span { start: 0, end: right_size }],
   }
 }
 
-// Says whether the stretches lie inside sequences of these sizes.
-pub fn Stretches.fit(self, left_size: Int, right_size: Int) -> Bool {
-  @left.all(stretch => stretch.end <= left_size)
-    and @right.all(stretch => stretch.end <= right_size)
+// Says whether the regions lie inside sequences of these sizes.
+pub fn Regions.fit(self, left_size: Int, right_size: Int) -> Bool {
+  @left.all(region => region.end <= left_size) and @right.all(region => region.end <= right_size)
 }
 
-// Returns the stretches for the same size or a larger one. They keep only the unpaired windows
+// Returns the regions for the same size or a larger one. They keep only the unpaired windows
 // whose fingerprint seems to be on the other side too.
-pub fn Stretches.sift(self, size: Size, left: Sequence, right: Sequence) -> Stretches {
+pub fn Regions.sift(self, size: Size, left: Sequence, right: Sequence) -> Regions {
   require size >= @size, @fit(left.size(), right.size())
   claim result.size == size and result.fit(left.size(), right.size())
   claim every pair: Pair {
@@ -96,7 +95,7 @@ pub fn Stretches.sift(self, size: Size, left: Sequence, right: Sequence) -> Stre
     }
   }
 
-  kept = Stretches { size, left: left_kept, right: right_kept }
+  kept = Regions { size, left: left_kept, right: right_kept }
   prove every pair: Pair {
     if pair.size == size and is_candidate(pair, left, right) and @hold(pair) { kept.hold(pair) }
   } by {
@@ -109,7 +108,7 @@ pub fn Stretches.sift(self, size: Size, left: Sequence, right: Sequence) -> Stre
 
 // Drops left windows that match in fingerprint only. Otherwise two passages that differ in a token
 // that the hash can't tell apart would seem to match at every size, and each would get a round.
-pub fn Stretches.confirm<T>(
+pub fn Regions.confirm<T>(
   self,
   left_sequence: Sequence,
   right_sequence: Sequence,
@@ -117,7 +116,7 @@ pub fn Stretches.confirm<T>(
   left: [T],
   right: [T],
   equal: pure fn(T, T) -> Bool,
-) -> Stretches {
+) -> Regions {
   require left_sequence.size() == left.size, right_sequence.size() == right.size
   require @fit(left.size, right.size)
   claim result.size == @size and result.fit(left.size, right.size)
@@ -131,12 +130,12 @@ pub fn Stretches.confirm<T>(
 
   windows = @round(left_sequence, right_sequence)
     .plausible_left(right_sequence.is_paired, edit mismatches, left, right, equal)
-  kept = Stretches { size: @size, left: stretches_of(windows, @size), right: copy @right }
+  kept = Regions { size: @size, left: regions_of(windows, @size), right: copy @right }
   proof longer_matches_are_held(self, kept, left_sequence, right_sequence, left, right, equal)
   kept
 }
 
-fn stretches_of(windows: [Window], size: Size) -> List<Span> {
+fn regions_of(windows: [Window], size: Size) -> List<Span> {
   proved require size > 0, are_in_order(windows), rounds.all_fit(windows, size, Size.max_items())
   claim are_staggered(result, size)
   claim every window in windows { encloses(result, window.start, size) }
@@ -144,14 +143,14 @@ fn stretches_of(windows: [Window], size: Size) -> List<Span> {
     if rounds.all_fit(windows, size, limit) { all_end_by(result, limit) }
   }
 
-  var stretches = List<Span>()
-  for window in windows { add_window(edit stretches, window.start, size) }
+  var regions = List<Span>()
+  for window in windows { add_window(edit regions, window.start, size) }
 
-  stretches
+  regions
 }
 
-// Returns a length that no match exceeds. It's less than `size` if either side has no stretches.
-pub fn Stretches.longest_possible(self) -> Size {
+// Returns a length that no match exceeds. It's less than `size` if either side has no regions.
+pub fn Regions.longest_possible(self) -> Size {
   claim result >= @size - 1
   claim every pair: Pair {
     if @hold(pair) { pair.size <= result }
@@ -160,16 +159,16 @@ pub fn Stretches.longest_possible(self) -> Size {
   min(longest_of(@left, @size - 1), longest_of(@right, @size - 1))
 }
 
-fn longest_of(stretches: [Span], at_least: Size) -> Size {
-  claim result >= at_least and every stretch in stretches { stretch.end - stretch.start <= result }
+fn longest_of(regions: [Span], at_least: Size) -> Size {
+  claim result >= at_least and every region in regions { region.end - region.start <= result }
 
   var longest = at_least
-  for stretch in stretches { longest = max(longest, stretch.end - stretch.start) }
+  for region in regions { longest = max(longest, region.end - region.start) }
   longest
 }
 
-// Returns the round that tries the stretches' unpaired windows.
-pub fn Stretches.round(self, left: Sequence, right: Sequence) -> Round {
+// Returns the round that tries the regions' unpaired windows.
+pub fn Regions.round(self, left: Sequence, right: Sequence) -> Round {
   require @fit(left.size(), right.size())
   claim result.size == @size and result.is_in_order()
   claim result.fits(left.size(), right.size())
@@ -182,13 +181,13 @@ pub fn Stretches.round(self, left: Sequence, right: Sequence) -> Round {
   Round { size: @size, left: left.windows_in(@left, @size), right: right.windows_in(@right, @size) }
 }
 
-fn Sequence.windows_in(self, stretches: [Span], size: Size) -> List<Window> {
-  proved require size > 0, are_staggered(stretches, size), all_end_by(stretches, @size())
-  claim are_in_order(result) and @all_listed(result, stretches, size)
+fn Sequence.windows_in(self, regions: [Span], size: Size) -> List<Window> {
+  proved require size > 0, are_staggered(regions, size), all_end_by(regions, @size())
+  claim are_in_order(result) and @all_listed(result, regions, size)
   claim rounds.all_fit(result, size, @size())
 
   var windows = List<Window>(), visited: Visited = proof_only([])
-  @each_window(stretches, Width.new(size), edit visited, window => {
+  @each_window(regions, Width.new(size), edit visited, window => {
     invariant windows == visited and windows.size <= next_start(visited)
     invariant rounds.all_fit(windows, size, @size())
 
@@ -202,29 +201,29 @@ fn Sequence.windows_in(self, stretches: [Span], size: Size) -> List<Window> {
 // An iterator wouldn't need this, but takes twice as long.
 type Visited = ProofOnly<List<Window>>
 
-// Visits each unpaired window that lies inside one of the stretches, in order of position.
+// Visits each unpaired window that lies inside one of the regions, in order of position.
 fn Sequence.each_window(
   self,
-  stretches: [Span],
+  regions: [Span],
   width: Width,
   edit visited: Visited,
   visit: fn(Window),
 ) {
   spec size = width.size
 
-  proved require are_staggered(stretches, size)
-  claim are_in_order(visited) and @all_listed(visited, stretches, size)
+  proved require are_staggered(regions, size)
+  claim are_in_order(visited) and @all_listed(visited, regions, size)
 
   visited = proof_only([])
-  for index, stretch in stretches {
-    invariant are_in_order(visited) and @all_listed(visited, stretches[..index], size)
-    invariant every later in index..stretches.size { next_start(visited) <= stretches[later].start }
+  for index, region in regions {
+    invariant are_in_order(visited) and @all_listed(visited, regions[..index], size)
+    invariant every later in index..regions.size { next_start(visited) <= regions[later].start }
 
-    for start in stretch.start..stretch.end - width.size + 1 {
-      invariant are_in_order(visited) and @all_listed(visited, stretches[..index], size)
+    for start in region.start..region.end - width.size + 1 {
+      invariant are_in_order(visited) and @all_listed(visited, regions[..index], size)
       invariant next_start(visited) <= start
 
-      invariant every done in stretch.start..start {
+      invariant every done in region.start..start {
         if @is_unpaired(done, size) { has_window(visited, done, @fingerprint(done, size)) }
       }
 
@@ -237,28 +236,28 @@ fn Sequence.each_window(
   }
 }
 
-fn window_count(stretches: [Span], size: Size) -> Size {
-  proved require size > 0, are_staggered(stretches, size), all_end_by(stretches, Size.max_items())
+fn window_count(regions: [Span], size: Size) -> Size {
+  proved require size > 0, are_staggered(regions, size), all_end_by(regions, Size.max_items())
   claim result <= Size.max_items()
 
-  proof windows_are_few(stretches, size, Size.max_items())
-  stretches.sum(stretch => max(stretch.end - stretch.start - size + 1, 0))
+  proof windows_are_few(regions, size, Size.max_items())
+  regions.sum(region => max(region.end - region.start - size + 1, 0))
 }
 
-// A longer match is made of windows at consecutive positions, so only those share a stretch.
-fn add_window(edit stretches: List<Span>, start: Size, size: Size) {
-  proved require are_built_up_to(stretches, start, size)
-  claim are_built_up_to(stretches, start + 1, size)
-  claim encloses(stretches, start, size)
+// A longer match is made of windows at consecutive positions, so only those share a region.
+fn add_window(edit regions: List<Span>, start: Size, size: Size) {
+  proved require are_built_up_to(regions, start, size)
+  claim are_built_up_to(regions, start + 1, size)
+  claim encloses(regions, start, size)
   claim every other: Size {
-    if encloses(old stretches, other, size) { encloses(stretches, other, size) }
+    if encloses(old regions, other, size) { encloses(regions, other, size) }
   }
 
   end = start + size
-  if edit stretches.last() is some(last) and last.end == end - 1 {
+  if edit regions.last() is some(last) and last.end == end - 1 {
     last.end = end
   } else {
-    stretches.push(Span { start, end })
+    regions.push(Span { start, end })
   }
 }
 
@@ -319,25 +318,25 @@ pub spec fn is_open<T: Exact>(
   is_candidate(pair, left_sequence, right_sequence) and pair.is_match(left, right, equal)
 }
 
-pub spec fn Stretches.hold(self, pair: Pair) -> Bool {
+pub spec fn Regions.hold(self, pair: Pair) -> Bool {
   encloses(@left, pair.left, pair.size) and encloses(@right, pair.right, pair.size)
 }
 
-// Each stretch's windows of this size start after those of the stretch before it, with a gap.
-spec fn are_staggered(stretches: [Span], size: Int) -> Bool {
-  every later in 0..stretches.size {
-    every earlier in 0..later { stretches[earlier].end - size + 1 < stretches[later].start }
+// Each region's windows of this size start after those of the region before it, with a gap.
+spec fn are_staggered(regions: [Span], size: Int) -> Bool {
+  every later in 0..regions.size {
+    every earlier in 0..later { regions[earlier].end - size + 1 < regions[later].start }
   }
 }
 
-spec fn Sequence.all_listed(self, windows: [Window], stretches: [Span], size: Int) -> Bool {
+spec fn Sequence.all_listed(self, windows: [Window], regions: [Span], size: Int) -> Bool {
   every start: Size {
-    if @offers(stretches, start, size) { has_window(windows, start, @fingerprint(start, size)) }
+    if @offers(regions, start, size) { has_window(windows, start, @fingerprint(start, size)) }
   }
 }
 
-spec fn Sequence.offers(self, stretches: [Span], start: Int, size: Int) -> Bool {
-  @is_unpaired(start, size) and encloses(stretches, start, size)
+spec fn Sequence.offers(self, regions: [Span], start: Int, size: Int) -> Bool {
+  @is_unpaired(start, size) and encloses(regions, start, size)
 }
 
 spec fn Sequence.fingerprint(self, start: Int, size: Int) -> u64 {
@@ -351,19 +350,19 @@ pub spec fn Sequence.is_unpaired(self, start: Int, size: Int) -> Bool {
     and every at in start..start + size { not @is_paired[at] }
 }
 
-spec fn all_end_by(stretches: [Span], limit: Int) -> Bool {
-  every stretch in stretches { stretch.end <= limit }
+spec fn all_end_by(regions: [Span], limit: Int) -> Bool {
+  every region in regions { region.end <= limit }
 }
 
-spec fn encloses(stretches: [Span], start: Int, size: Int) -> Bool {
-  any stretch in stretches { stretch.start <= start and start + size <= stretch.end }
+spec fn encloses(regions: [Span], start: Int, size: Int) -> Bool {
+  any region in regions { region.start <= start and start + size <= region.end }
 }
 
-// The stretches are staggered, and made of windows that start before `limit`.
-spec fn are_built_up_to(stretches: [Span], limit: Int, size: Int) -> Bool {
-  are_staggered(stretches, size)
-    and stretches.size <= limit
-    and every stretch in stretches { stretch.start + size <= stretch.end < limit + size }
+// The regions are staggered, and made of windows that start before `limit`.
+spec fn are_built_up_to(regions: [Span], limit: Int, size: Int) -> Bool {
+  are_staggered(regions, size)
+    and regions.size <= limit
+    and every region in regions { region.start + size <= region.end < limit + size }
 }
 
 spec fn next_start(visited: [Window]) -> Int {

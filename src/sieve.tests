@@ -1,9 +1,9 @@
-fn sifted(left: Str, right: Str, size: Size, left_paired: [Size] = []) -> Stretches {
+fn sifted(left: Str, right: Str, size: Size, left_paired: [Size] = []) -> Regions {
   left_prefixes = Prefixes.of(left.bytes, letter => u64(letter))
   right_prefixes = Prefixes.of(right.bytes, letter => u64(letter))
   left_marks = List.filled_by(left.size, at => left_paired.has(at))
   right_marks = List.filled(right.size, false)
-  whole = Stretches {
+  whole = Regions {
     size: 1,
     left: [Span { start: 0, end: left.size }],
     right: [Span { start: 0, end: right.size }],
@@ -16,22 +16,22 @@ fn sifted(left: Str, right: Str, size: Size, left_paired: [Size] = []) -> Stretc
   )
 }
 
-test "only the stretches that both sides have are kept" {
-  stretches = sifted("-abcd-ef-", "ef+abcd", 3)
-  expect stretches.left == [Span { start: 1, end: 5 }]
-  expect stretches.right == [Span { start: 3, end: 7 }]
-  expect stretches.longest_possible() == 4
+test "only the regions that both sides have are kept" {
+  regions = sifted("-abcd-ef-", "ef+abcd", 3)
+  expect regions.left == [Span { start: 1, end: 5 }]
+  expect regions.right == [Span { start: 3, end: 7 }]
+  expect regions.longest_possible() == 4
 }
 
-test "windows that overlap but aren't consecutive get a stretch each" {
-  stretches = sifted("abcde", "abc+cde", 3)
-  expect stretches.left == [Span { start: 0, end: 3 }, Span { start: 2, end: 5 }]
-  expect stretches.longest_possible() == 3
+test "windows that overlap but aren't consecutive get a region each" {
+  regions = sifted("abcde", "abc+cde", 3)
+  expect regions.left == [Span { start: 0, end: 3 }, Span { start: 2, end: 5 }]
+  expect regions.longest_possible() == 3
 }
 
 test "a paired token is dropped, and so is what only it could have matched" {
-  stretches = sifted("abcd", "abcd", 2, [0])
-  expect stretches.left == [Span { start: 1, end: 4 }] and stretches.right == stretches.left
+  regions = sifted("abcd", "abcd", 2, [0])
+  expect regions.left == [Span { start: 1, end: 4 }] and regions.right == regions.left
 }
 
 test "if nothing is shared, a shorter match is still possible" {
@@ -45,9 +45,9 @@ test "confirming drops a collision, unless it overlaps a match" {
   marks = List.filled(left.size, false)
   sequence = Sequence { prefixes, is_paired: marks }
   var mismatches = Mismatches.new()
-  stretches = Stretches.whole(4, left.size, right.size)
+  regions = Regions.whole(4, left.size, right.size)
     .confirm(sequence, sequence, edit mismatches, left, right, (a, b) => a == b)
-  expect stretches.left == [Span { start: 4, end: 11 }]
+  expect regions.left == [Span { start: 4, end: 11 }]
   expect mismatches.any_found()
 }
 

@@ -1,4 +1,4 @@
-// Lists what happened to each stretch of tokens, in reading order.
+// Lists what happened to the tokens, in reading order.
 import ../tiling { Pair, Span, Step }
 import ./chain
 import ./sides { Side }
@@ -9,10 +9,10 @@ part proofs/steps
 pub data Place { span: Span, number: Size }
 
 // The part of one sequence that's to be read, and the moves in it, in order.
-pub data Stretch { whole: Span, moves: [Place] }
+pub data Section { whole: Span, moves: [Place] }
 
-// Returns the steps that read both stretches. The kept pairs are in order on both sides.
-pub fn list(kept: [Pair], left: Stretch, right: Stretch) -> List<Step> {
+// Returns the steps that read both sections. The kept pairs are in order on both sides.
+pub fn list(kept: [Pair], left: Section, right: Section) -> List<Step> {
   proved require chain.is_in_order(kept)
     and left.has_room_for(kept, :left)
     and right.has_room_for(kept, :right)
@@ -66,17 +66,17 @@ pub fn list(kept: [Pair], left: Stretch, right: Stretch) -> List<Step> {
 type Cursor { side: Side, at: Size, next_move: Size = 0 }
 
 // Adds the steps up to `end`, for tokens of which none is kept.
-fn Cursor.read_to(edit self, end: Size, stretch: Stretch, edit steps: List<Step>) {
-  proved require stretch.is_valid()
-    and @has_read(steps, stretch)
-    and @at <= end <= stretch.whole.end
-  proved require every place in stretch.moves { end <= place.span.start or place.span.end <= end }
-  claim @side == old @side and @at == end and @has_read(steps, stretch)
+fn Cursor.read_to(edit self, end: Size, section: Section, edit steps: List<Step>) {
+  proved require section.is_valid()
+    and @has_read(steps, section)
+    and @at <= end <= section.whole.end
+  proved require every place in section.moves { end <= place.span.start or place.span.end <= end }
+  claim @side == old @side and @at == end and @has_read(steps, section)
   claim only_read(@side, old steps, steps)
 
-  while stretch.moves.get(@next_move) is some(place) and place.span.start < end {
-    decreases stretch.moves.size - @next_move
-    invariant @side == old @side and @at <= end and @has_read(steps, stretch)
+  while section.moves.get(@next_move) is some(place) and place.span.start < end {
+    decreases section.moves.size - @next_move
+    invariant @side == old @side and @at <= end and @has_read(steps, section)
     invariant only_read(@side, old steps, steps)
 
     @read_unmatched_to(place.span.start, edit steps)
@@ -163,8 +163,8 @@ pub spec fn are_well_formed(steps: [Step]) -> Bool {
   }
 }
 
-// The moves are inside the stretch and in order, and none is empty or overlaps another.
-pub spec fn Stretch.is_valid(self) -> Bool {
+// The moves are inside the section and in order, and none is empty or overlaps another.
+pub spec fn Section.is_valid(self) -> Bool {
   @whole.start <= @whole.end
     and (every place in @moves {
       @whole.start <= place.span.start < place.span.end <= @whole.end
@@ -174,8 +174,8 @@ pub spec fn Stretch.is_valid(self) -> Bool {
     }
 }
 
-// The pairs are inside the stretch too, and overlap no move.
-pub spec fn Stretch.has_room_for(self, kept: [Pair], side: Side) -> Bool {
+// The pairs are inside the section too, and overlap no move.
+pub spec fn Section.has_room_for(self, kept: [Pair], side: Side) -> Bool {
   @is_valid() and every pair in kept {
     start = side.start_of(pair)
     @whole.start <= start < start + pair.size <= @whole.end and every place in @moves {

@@ -3,8 +3,8 @@ part of sieve
 
 // Each window of a longer candidate is a candidate itself.
 proof fn longer_candidates_are_held(
-  before: Stretches,
-  kept: Stretches,
+  before: Regions,
+  kept: Regions,
   left: Sequence,
   right: Sequence,
 ) {
@@ -29,15 +29,15 @@ proof fn longer_candidates_are_held(
       prove is_candidate(window, left, right) and before.hold(window)
     }
 
-    windows_share_a_stretch(kept.left, size, pair.left, pair.size)
-    windows_share_a_stretch(kept.right, size, pair.right, pair.size)
+    windows_share_a_region(kept.left, size, pair.left, pair.size)
+    windows_share_a_region(kept.right, size, pair.right, pair.size)
   }
 }
 
 // Each window of a longer match is a match itself.
 proof fn longer_matches_are_held<T: Exact>(
-  before: Stretches,
-  kept: Stretches,
+  before: Regions,
+  kept: Regions,
   left_sequence: Sequence,
   right_sequence: Sequence,
   left: [T],
@@ -70,28 +70,28 @@ proof fn longer_matches_are_held<T: Exact>(
         and before.hold(window)
     }
 
-    windows_share_a_stretch(kept.left, size, pair.left, pair.size)
+    windows_share_a_region(kept.left, size, pair.left, pair.size)
   }
 }
 
-// Windows that start a token apart are too close to be in different stretches.
-proof fn windows_share_a_stretch(stretches: [Span], size: Int, start: Int, length: Int) {
-  require are_staggered(stretches, size), length >= size
-  require every offset in 0..length - size + 1 { encloses(stretches, start + offset, size) }
+// Windows that start a token apart are too close to be in different regions.
+proof fn windows_share_a_region(regions: [Span], size: Int, start: Int, length: Int) {
+  require are_staggered(regions, size), length >= size
+  require every offset in 0..length - size + 1 { encloses(regions, start + offset, size) }
   decreases length - size
-  claim encloses(stretches, start, length)
+  claim encloses(regions, start, length)
 
-  if length > size { windows_share_a_stretch(stretches, size, start, length - 1) }
+  if length > size { windows_share_a_region(regions, size, start, length - 1) }
 }
 
-// No two stretches have a window at the same position.
-proof fn windows_are_few(stretches: [Span], size: Int, limit: Int) {
-  require are_staggered(stretches, size), limit >= 0
-  require every stretch in stretches { stretch.end - size < limit }
-  decreases stretches.size
-  claim stretches.sum(stretch => max(stretch.end - stretch.start - size + 1, 0)) <= limit
+// No two regions have a window at the same position.
+proof fn windows_are_few(regions: [Span], size: Int, limit: Int) {
+  require are_staggered(regions, size), limit >= 0
+  require every region in regions { region.end - size < limit }
+  decreases regions.size
+  claim regions.sum(region => max(region.end - region.start - size + 1, 0)) <= limit
 
-  if stretches.last() is some(last) {
-    windows_are_few(stretches[..stretches.size - 1], size, min(limit, last.start))
+  if regions.last() is some(last) {
+    windows_are_few(regions[..regions.size - 1], size, min(limit, last.start))
   }
 }

@@ -1,12 +1,12 @@
 // Follows the list of steps as it grows.
 part of steps
 
-spec fn Cursor.has_read(self, steps: [Step], stretch: Stretch) -> Bool {
-  stretch.whole.start <= @at <= stretch.whole.end
-    and @next_move <= stretch.moves.size
-    and (every later in @next_move..stretch.moves.size { @at <= stretch.moves[later].span.start })
-    and tokens_in(steps, @side) == range_list(stretch.whole.start, @at)
-    and moves_in(steps, @side) == stretch.moves[..@next_move]
+spec fn Cursor.has_read(self, steps: [Step], section: Section) -> Bool {
+  section.whole.start <= @at <= section.whole.end
+    and @next_move <= section.moves.size
+    and (every later in @next_move..section.moves.size { @at <= section.moves[later].span.start })
+    and tokens_in(steps, @side) == range_list(section.whole.start, @at)
+    and moves_in(steps, @side) == section.moves[..@next_move]
 }
 
 // The steps that were added keep nothing, and leave the other side alone.
