@@ -68,11 +68,11 @@ pub fn first_possible_row<T>(
       end = follow(row, column, end, cells, mismatches, left, right, equal)
     }
 
-    // Every other open cell carries on a diagonal that was followed from an earlier row.
+    // Every other cell that may match carries on a diagonal that was followed from an earlier row.
     prove every column in 0..cells.columns.size {
       is_clear(row, column, end, cells, left, right, equal)
     } by {
-      if not newcomers.columns.has(column) and cells.is_open(row, column) {
+      if not newcomers.columns.has(column) and cells.may_match(row, column) {
         prove carries_on(cells, column, after)
         stays_clear(row, column, limit, cells, left, right, equal)
       }
@@ -124,11 +124,11 @@ fn follow<T>(
 
 // The claims are written in terms of these definitions.
 
-// Each cell of a diagonal, from this one to the row `last`, is open and a token after the one
-// before.
+// Each cell of a diagonal, from this one to the row `last`, may match and is a token after the
+// one before.
 spec fn is_unbroken(row: Int, column: Int, last: Int, cells: Grid) -> Bool {
   every later in row..=last {
-    cells.is_open(later, column + later - row)
+    cells.may_match(later, column + later - row)
       and 0 <= row
       and 0 <= column
       and cells.rows[later].start == cells.rows[row].start + later - row

@@ -40,7 +40,7 @@ pub spec fn Grid.is_vacant(self, column: Int) -> Bool {
 }
 
 // The cell's column is free, and has its row's fingerprint.
-pub spec fn Grid.is_open(self, row: Int, column: Int) -> Bool {
+pub spec fn Grid.may_match(self, row: Int, column: Int) -> Bool {
   0 <= row < @rows.size
     and @is_vacant(column)
     and @rows[row].fingerprint == @columns[column].fingerprint
@@ -54,7 +54,7 @@ pub spec fn Grid.matches<T: Exact>(
   right: [T],
   equal: fn(T, T) -> Bool,
 ) -> Bool {
-  @is_open(row, column)
+  @may_match(row, column)
     and Pair { left: @rows[row].start, right: @columns[column].start, size: @size }.is_match(
       left, right, equal,
     )

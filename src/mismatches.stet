@@ -22,7 +22,7 @@ pub fn Mismatches.new() -> Mismatches {
 pub fn Mismatches.any_found(self) -> Bool { not @hints.is_empty() }
 
 // Says whether the pair's blocks differ in any token.
-pub fn Mismatches.find_in<T>(
+pub fn Mismatches.blocks_differ<T>(
   edit self,
   pair: Pair,
   left: [T],
@@ -71,8 +71,8 @@ pub fn Mismatches.recall<T>(
     return hint - pair.left
   }
 
-  @on_left.find_in(pair.left, pair.size, at => differ(pair, at, left, right, equal))
-    else @on_right.find_in(pair.right, pair.size, at => differ(pair, at, left, right, equal))
+  @on_left.last_differing(pair.left, pair.size, at => differ(pair, at, left, right, equal))
+    else @on_right.last_differing(pair.right, pair.size, at => differ(pair, at, left, right, equal))
 }
 
 inline fn differ<T>(

@@ -11,7 +11,7 @@ test "earlier comparisons never change an answer" (
     pair = Pair { left: i, right: j, size: extra + 1 }
     differs = left[i..i + pair.size] != right[j..j + pair.size]
     any_differed = any_differed or differs
-    expect mismatches.find_in(pair, left, right, (a, b) => a == b) == differs
+    expect mismatches.blocks_differ(pair, left, right, (a, b) => a == b) == differs
     expect mismatches.any_found() == any_differed
   }
 }
@@ -27,7 +27,7 @@ test "earlier comparisons never change an answer for long blocks that seldom dif
   for (i, j, extra) in blocks {
     pair = Pair { left: i, right: j, size: Int(extra) + 1 }
     differs = left[pair.left..][..pair.size] != right[pair.right..][..pair.size]
-    expect mismatches.find_in(pair, left, right, (a, b) => a == b) == differs
+    expect mismatches.blocks_differ(pair, left, right, (a, b) => a == b) == differs
   }
 }
 
@@ -36,7 +36,12 @@ test "an odd token on either side is recalled on other diagonals" {
   var mismatches = Mismatches.new()
   other = Pair { left: 70, right: 70, size: 50 }
   expect mismatches.recall(other, left, right, (a, b) => a == b) is none
-  expect mismatches.find_in(Pair { left: 90, right: 80, size: 50 }, left, right, (a, b) => a == b)
+  expect mismatches.blocks_differ(
+    Pair { left: 90, right: 80, size: 50 },
+    left,
+    right,
+    (a, b) => a == b,
+  )
   expect mismatches.recall(other, left, right, (a, b) => a == b) == 30
 }
 

@@ -82,7 +82,8 @@ pub fn Search.next_round<T>(
   // It only passes over sizes that have no match, and a round has all of those of its size.
   claim if missed_nothing {
     @misses_nothing(paired, left, right, equal) and every pair: Pair {
-      if @longest < pair.size <= old @longest and @is_open(pair, paired, left, right, equal) {
+      if @longest < pair.size <= old @longest
+          and @is_true_candidate(pair, paired, left, right, equal) {
         result is some(round) and round.proposes(pair)
       }
     }
@@ -99,7 +100,7 @@ pub fn Search.next_round<T>(
       all_miss_nothing(@levels, left_sequence, right_sequence, left, right, equal)
         and every pair: Pair {
           if @longest < pair.size <= old @longest {
-            not sieve.is_open(pair, left_sequence, right_sequence, left, right, equal)
+            not sieve.is_true_candidate(pair, left_sequence, right_sequence, left, right, equal)
           }
         }
     }
@@ -150,7 +151,7 @@ pub spec fn Search.is_candidate(self, pair: Pair, paired: Board) -> Bool {
   sieve.is_candidate(pair, @left_sequence(paired), @right_sequence(paired))
 }
 
-pub spec fn Search.is_open<T: Exact>(
+pub spec fn Search.is_true_candidate<T: Exact>(
   self,
   pair: Pair,
   paired: Board,
@@ -158,7 +159,7 @@ pub spec fn Search.is_open<T: Exact>(
   right: [T],
   equal: fn(T, T) -> Bool,
 ) -> Bool {
-  sieve.is_open(pair, @left_sequence(paired), @right_sequence(paired), left, right, equal)
+  sieve.is_true_candidate(pair, @left_sequence(paired), @right_sequence(paired), left, right, equal)
 }
 
 pub spec fn Search.holds_every_candidate(self, paired: Board) -> Bool {
@@ -204,7 +205,7 @@ spec fn Search.right_sequence(self, paired: Board) -> Sequence {
   Sequence { prefixes: @right, is_paired: paired.right_paired }
 }
 
-// Each level holds all of the open matches that reach its size.
+// Each level holds all of the true candidates that reach its size.
 spec fn all_miss_nothing<T: Exact>(
   levels: [Level],
   left_sequence: Sequence,
@@ -216,7 +217,7 @@ spec fn all_miss_nothing<T: Exact>(
   every level in levels {
     every pair: Pair {
       if pair.size >= level.regions.size
-          and sieve.is_open(pair, left_sequence, right_sequence, left, right, equal) {
+          and sieve.is_true_candidate(pair, left_sequence, right_sequence, left, right, equal) {
         level.regions.hold(pair)
       }
     }

@@ -122,7 +122,7 @@ pub fn Regions.confirm<T>(
   claim result.size == @size and result.fit(left.size, right.size)
   claim every pair: Pair {
     if pair.size >= @size
-        and is_open(pair, left_sequence, right_sequence, left, right, equal)
+        and is_true_candidate(pair, left_sequence, right_sequence, left, right, equal)
         and @hold(pair) {
       result.hold(pair)
     }
@@ -306,8 +306,8 @@ pub spec fn is_candidate(pair: Pair, left: Sequence, right: Sequence) -> Bool {
       == right.prefixes.hashes[pair.right..pair.right + pair.size]
 }
 
-// An open match is a candidate whose tokens really are equal.
-pub spec fn is_open<T: Exact>(
+// A true candidate is one whose tokens really are equal.
+pub spec fn is_true_candidate<T: Exact>(
   pair: Pair,
   left_sequence: Sequence,
   right_sequence: Sequence,

@@ -15,7 +15,12 @@ pub fn Suspects.add(edit self, position: Size) {
 }
 
 // Returns the last suspect in a block that differs. It and `differs` count from the block's start.
-pub fn Suspects.find_in(self, start: Size, size: Size, differs: pure fn(Size) -> Bool) -> Size? {
+pub fn Suspects.last_differing(
+  self,
+  start: Size,
+  size: Size,
+  differs: pure fn(Size) -> Bool,
+) -> Size? {
   claim if result is some(offset) { offset < size and differs(offset) }
 
   end = @positions.partition_point(position => position < start + size)

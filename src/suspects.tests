@@ -16,7 +16,7 @@ test "it finds the last suspect in a block that differs" (
     }
   }
 
-  expect suspects.find_in(start, size, offset => differing.has(start + offset)) == expected
+  expect suspects.last_differing(start, size, offset => differing.has(start + offset)) == expected
 }
 
 test "a full list starts again" {

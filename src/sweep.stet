@@ -64,7 +64,7 @@ pub inline fn Sweep.first_match<T>(
 
     if not cells.is_free(column) {
       paired_from = at
-    } else if not mismatches.find_in(cells.pair(row, column), left, right, equal) {
+    } else if not mismatches.blocks_differ(cells.pair(row, column), left, right, equal) {
       found = column
       break
     }

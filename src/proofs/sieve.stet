@@ -49,7 +49,7 @@ proof fn longer_matches_are_held<T: Exact>(
   require kept.right == before.right
   require every pair: Pair {
     if pair.size == size
-        and is_open(pair, left_sequence, right_sequence, left, right, equal)
+        and is_true_candidate(pair, left_sequence, right_sequence, left, right, equal)
         and before.hold(pair) {
       encloses(kept.left, pair.left, size)
     }
@@ -57,7 +57,7 @@ proof fn longer_matches_are_held<T: Exact>(
 
   claim every pair: Pair {
     if pair.size >= size
-        and is_open(pair, left_sequence, right_sequence, left, right, equal)
+        and is_true_candidate(pair, left_sequence, right_sequence, left, right, equal)
         and before.hold(pair) {
       kept.hold(pair)
     }
@@ -66,7 +66,7 @@ proof fn longer_matches_are_held<T: Exact>(
       encloses(kept.left, pair.left + offset, size)
     } by {
       window = Pair { left: pair.left + offset, right: pair.right + offset, size }
-      prove is_open(window, left_sequence, right_sequence, left, right, equal)
+      prove is_true_candidate(window, left_sequence, right_sequence, left, right, equal)
         and before.hold(window)
     }
 
