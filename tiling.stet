@@ -81,33 +81,33 @@ pub fn tile<T>(
 
   claim terminates
 
-  var paired = Board.new(left.size, right.size), mismatches = Mismatches.new()
-  var sizes = Search.new(left, right, min_length, hash)
-  proof matches_are_candidates(sizes, paired, left, right, equal, hash)
-  while sizes.next_round(paired, edit mismatches, left, right, equal) is some(round) {
-    decreases sizes.longest
-    invariant sizes.left.are_of(left, hash) and sizes.right.are_of(right, hash)
-    invariant sizes.misses_nothing(paired, left, right, equal)
+  var board = Board.new(left.size, right.size), mismatches = Mismatches.new()
+  var search = Search.new(left, right, min_length, hash)
+  proof matches_are_candidates(search, board, left, right, equal, hash)
+  while search.next_round(board, edit mismatches, left, right, equal) is some(round) {
+    decreases search.longest
+    invariant search.left.are_of(left, hash) and search.right.are_of(right, hash)
+    invariant search.misses_nothing(board, left, right, equal)
     invariant if is_hash_valid {
-      greedy.are_best_first(paired.pairs, left, right, equal)
-        and greedy.none_left(sizes.longest + 1, paired.pairs, left, right, equal)
+      greedy.are_best_first(board.pairs, left, right, equal)
+        and greedy.none_left(search.longest + 1, board.pairs, left, right, equal)
         and every pair: Pair {
-          if greedy.is_available(pair, paired.pairs, left, right, equal) {
-            sizes.is_candidate(pair, paired)
+          if greedy.is_available(pair, board.pairs, left, right, equal) {
+            search.is_candidate(pair, board)
           }
         }
     }
 
-    spec before = paired
-    round.play(edit paired, edit mismatches, left, right, equal)
-    proof search.still_misses_nothing(sizes, before, paired, left, right, equal)
-    proof matches_are_candidates(sizes, paired, left, right, equal, hash)
+    spec before = board
+    round.play(edit board, edit mismatches, left, right, equal)
+    proof search.still_misses_nothing(before, board, left, right, equal)
+    proof matches_are_candidates(search, board, left, right, equal, hash)
   }
 
   found = Tiling {
-    pairs: paired.pairs,
-    left_unmatched: spans.unpaired(paired.left_paired),
-    right_unmatched: spans.unpaired(paired.right_paired),
+    pairs: board.pairs,
+    left_unmatched: spans.unpaired(board.left_paired),
+    right_unmatched: spans.unpaired(board.right_paired),
   }
 
   proof if is_hash_valid { leaves_no_run(found, left, right, min_length, equal) }

@@ -33,16 +33,16 @@ pub fn of_pairs(
   claim steps.kept_in(result.steps) == grouped.0 and result.moves.size == grouped.1.size
   claim keep_their_runs(result.moves, grouped.1, laid_out.pairs)
 
-  ordered = Layout.new(pairs, left_size, right_size)
-  (kept, runs) = group(ordered, chain.heaviest(ordered), gap)
-  moves = moves_of(runs, ordered, margin)
-  proof moves_lie_apart(:left, moves, runs, kept, ordered, margin)
-  proof moves_lie_apart(:right, moves, runs, kept, ordered, margin)
-  proof margin_is_obeyed(moves, runs, pairs, ordered, margin)
+  layout = Layout.new(pairs, left_size, right_size)
+  (kept, runs) = group(layout, chain.heaviest(layout), gap)
+  moves = moves_of(runs, layout, margin)
+  proof moves_lie_apart(:left, moves, runs, kept, layout, margin)
+  proof moves_lie_apart(:right, moves, runs, kept, layout, margin)
+  proof margin_is_obeyed(moves, runs, pairs, layout, margin)
 
   moved_out = List.filled_by(moves.size, number => Place { span: moves[number].left, number })
   moved_in = places_on_right(moves)
-  prove every pair in ordered.pairs { pair.fits(left_size, right_size) }
+  prove every pair in layout.pairs { pair.fits(left_size, right_size) }
   main_steps = steps.list(
     kept,
     Section { whole: Span { start: 0, end: left_size }, moves: moved_out },
@@ -71,26 +71,26 @@ fn places_on_right(moves: [Move]) -> List<Place> {
 }
 
 // Returns the pairs that stayed, and the runs that the others make up.
-fn group(ordered: Layout, stayed: [Bool], gap: Int) -> (List<Pair>, List<Run>) {
-  require stayed.size == ordered.pairs.size
-  claim result.0 == chain.marked(ordered.pairs, stayed)
-  claim are_runs(ordered, result.1) and lie_outside(result.0, result.1, ordered.pairs)
-  claim is_permutation(result.0 + pairs_in(result.1, ordered.pairs), ordered.pairs)
+fn group(layout: Layout, stayed: [Bool], gap: Int) -> (List<Pair>, List<Run>) {
+  require stayed.size == layout.pairs.size
+  claim result.0 == chain.marked(layout.pairs, stayed)
+  claim are_runs(layout, result.1) and lie_outside(result.0, result.1, layout.pairs)
+  claim is_permutation(result.0 + pairs_in(result.1, layout.pairs), layout.pairs)
 
-  spec pairs = ordered.pairs
+  spec pairs = layout.pairs
   var kept = List<Pair>(), runs = List<Run>(), start = 0
-  for at, pair in ordered.pairs {
+  for at, pair in layout.pairs {
     invariant start == at or (start < at < pairs.size and not stayed[at])
-    invariant is_run(ordered, start, min(at + 1, pairs.size))
+    invariant is_run(layout, start, min(at + 1, pairs.size))
     invariant kept == chain.marked(pairs, stayed[..at])
-    invariant are_runs(ordered, runs) and lie_outside(kept, runs, pairs[..start])
+    invariant are_runs(layout, runs) and lie_outside(kept, runs, pairs[..start])
     invariant every run in runs { run.end <= start }
     invariant is_permutation(kept + pairs_in(runs, pairs), pairs[..start])
 
     prove chain.marked(pairs, stayed[..at + 1]) == kept + if stayed[at] { [pair] } else { [] }
     if stayed[at] {
       kept.push(pair)
-    } else if joins_next(ordered, stayed, at, gap) {
+    } else if joins_next(layout, stayed, at, gap) {
       continue
     } else {
       run = Run { start, end: at + 1 }
@@ -106,38 +106,38 @@ fn group(ordered: Layout, stayed: [Bool], gap: Int) -> (List<Pair>, List<Run>) {
 }
 
 // Says whether the next pair on the left is in the same move as the moved pair at `at`.
-fn joins_next(ordered: Layout, stayed: [Bool], at: Size, gap: Int) -> Bool {
-  pair = ordered.pairs[at]
-  next = ordered.pairs.get(at + 1) else return false
+fn joins_next(layout: Layout, stayed: [Bool], at: Size, gap: Int) -> Bool {
+  pair = layout.pairs[at]
+  next = layout.pairs.get(at + 1) else return false
   not stayed[at + 1]
-    and ordered.ranks[at + 1] == ordered.ranks[at] + 1
+    and layout.ranks[at + 1] == layout.ranks[at] + 1
     and next.left - (pair.left + pair.size) <= gap
     and next.right - (pair.right + pair.size) <= gap
 }
 
 // Builds the moves in order, so a stretch that two could take goes to the one with the lower
 // number.
-fn moves_of(runs: [Run], ordered: Layout, margin: Int) -> List<Move> {
-  proved require are_runs(ordered, runs)
-  claim result.size == runs.size and are_built(result, runs, ordered, margin)
-  claim keep_their_runs(result, runs, ordered.pairs)
-  claim kept_inside(result) == pairs_in(runs, ordered.pairs)
+fn moves_of(runs: [Run], layout: Layout, margin: Int) -> List<Move> {
+  proved require are_runs(layout, runs)
+  claim result.size == runs.size and are_built(result, runs, layout, margin)
+  claim keep_their_runs(result, runs, layout.pairs)
+  claim kept_inside(result) == pairs_in(runs, layout.pairs)
 
-  var moves = List<Move>(), taken = Taken.new(ordered)
+  var moves = List<Move>(), taken = Taken.new(layout)
   moves.reserve_exact(runs.size)
-  proof layout.alternate(ordered, :left)
-  proof layout.alternate(ordered, :right)
+  proof layout.alternates(:left)
+  proof layout.alternates(:right)
   for number, run in runs {
-    invariant moves.size == number and are_built(moves, runs, ordered, margin)
-    invariant keep_their_runs(moves, runs, ordered.pairs)
-    invariant kept_inside(moves) == pairs_in(runs[..number], ordered.pairs)
-    invariant are_marked(taken.left, :left, moves, runs, ordered)
-    invariant are_marked(taken.right, :right, moves, runs, ordered)
+    invariant moves.size == number and are_built(moves, runs, layout, margin)
+    invariant keep_their_runs(moves, runs, layout.pairs)
+    invariant kept_inside(moves) == pairs_in(runs[..number], layout.pairs)
+    invariant are_marked(taken.left, :left, moves, runs, layout)
+    invariant are_marked(taken.right, :right, moves, runs, layout)
 
-    proof run_stands_alone(run, :right, ordered)
-    before = taken.take_both(run.start, ordered.ranks[run.start], ordered, margin)
-    after = taken.take_both(run.end, ordered.ranks[run.end - 1] + 1, ordered, margin)
-    moves.push(move_of(ordered.pairs[run.start..run.end], before, after))
+    proof run_stands_alone(run, :right, layout)
+    before = taken.take_both(run.start, layout.ranks[run.start], layout, margin)
+    after = taken.take_both(run.end, layout.ranks[run.end - 1] + 1, layout, margin)
+    moves.push(move_of(layout.pairs[run.start..run.end], before, after))
   }
 
   moves

@@ -16,43 +16,43 @@ pub data Round { size: Size, left: List<Window>, right: List<Window> } where siz
 // is the rule for ties.
 pub fn Round.play<T>(
   self,
-  edit paired: Board,
+  edit board: Board,
   edit mismatches: Mismatches,
   left: [T],
   right: [T],
   equal: pure fn(T, T) -> Bool,
 ) {
   spec is_due = @is_in_order()
-    and are_best_first(old paired.pairs, left, right, equal)
+    and are_best_first(old board.pairs, left, right, equal)
     and every pair: Pair {
-      if pair.size >= @size and is_available(pair, old paired.pairs, left, right, equal) {
+      if pair.size >= @size and is_available(pair, old board.pairs, left, right, equal) {
         @proposes(pair)
       }
     }
 
-  require left.size == paired.left_paired.size, right.size == paired.right_paired.size
+  require left.size == board.left_paired.size, right.size == board.right_paired.size
   proved require @fits(left.size, right.size)
-  claim left.size == paired.left_paired.size and right.size == paired.right_paired.size
-  claim every pair in paired.pairs {
-    (old paired.pairs).has(pair) or (pair.size == @size and pair.is_match(left, right, equal))
+  claim left.size == board.left_paired.size and right.size == board.right_paired.size
+  claim every pair in board.pairs {
+    (old board.pairs).has(pair) or (pair.size == @size and pair.is_match(left, right, equal))
   }
 
-  claim paired.extends(old paired)
+  claim board.extends(old board)
 
   // If no match is longer, and the round proposes all of its size, it plays as brute force would.
   claim if is_due {
-    are_best_first(paired.pairs, left, right, equal)
-      and none_left(@size, paired.pairs, left, right, equal)
+    are_best_first(board.pairs, left, right, equal)
+      and none_left(@size, board.pairs, left, right, equal)
   }
 
-  var sweep = Sweep.new(@grid(paired.right_paired)), next_row = 0
+  var sweep = Sweep.new(@grid(board.right_paired)), next_row = 0
   for at, window in @left {
-    invariant paired.extends(old paired) and @grid(paired.right_paired).is_indexed_by(sweep.copies)
-    invariant @grid(paired.right_paired).is_barren(at, next_row, left, right, equal)
-    invariant if is_due { are_best_first(paired.pairs, left, right, equal) }
+    invariant board.extends(old board) and @grid(board.right_paired).is_indexed_by(sweep.copies)
+    invariant @grid(board.right_paired).is_barren(at, next_row, left, right, equal)
+    invariant if is_due { are_best_first(board.pairs, left, right, equal) }
     invariant if is_due {
       every pair: Pair {
-        if pair.size >= @size and is_available(pair, paired.pairs, left, right, equal) {
+        if pair.size >= @size and is_available(pair, board.pairs, left, right, equal) {
           pair.size == @size and any row in at..@left.size {
             any column in 0..@right.size {
               @left[row].start == pair.left
@@ -64,10 +64,10 @@ pub fn Round.play<T>(
       }
     }
 
-    if at < next_row or not is_free(paired.left_paired, window.start, @size) { continue }
-    cells = @grid(paired.right_paired)
+    if at < next_row or not is_free(board.left_paired, window.start, @size) { continue }
+    cells = @grid(board.right_paired)
     match sweep.first_match(at, cells, edit mismatches, left, right, equal) {
-      :match_in(column) => _ = paired.try_add(cells.pair(at, column), left, right, equal)
+      :match_in(column) => _ = board.try_add(cells.pair(at, column), left, right, equal)
       :none_before(row) => next_row = row
     }
   }

@@ -37,7 +37,7 @@ pub fn Search.new<T>(left: [T], right: [T], min_length: Int, hash: pure fn(T) ->
   require min_length >= 1
   claim result.min_length == min_length and result.longest == min(left.size, right.size)
   claim result.left.are_of(left, hash) and result.right.are_of(right, hash)
-  claim every paired: Board { result.holds_every_candidate(paired) }
+  claim every board: Board { result.holds_every_candidate(board) }
 
   longest = min(left.size, right.size)
   var levels = List<Level>()
@@ -59,15 +59,15 @@ pub fn Search.new<T>(left: [T], right: [T], min_length: Int, hash: pure fn(T) ->
 // has to be played on the board before the next one is asked for.
 pub fn Search.next_round<T>(
   edit self,
-  paired: Board,
+  board: Board,
   edit mismatches: Mismatches,
   left: [T],
   right: [T],
   equal: pure fn(T, T) -> Bool,
 ) -> Round? {
-  spec missed_nothing = (old self).misses_nothing(paired, left, right, equal)
+  spec missed_nothing = (old self).misses_nothing(board, left, right, equal)
 
-  require paired.left_paired.size == left.size, paired.right_paired.size == right.size
+  require board.left_paired.size == left.size, board.right_paired.size == right.size
   require @left.size() == left.size, @right.size() == right.size
   claim @min_length == old @min_length
     and identical(@left, old @left)
@@ -81,17 +81,17 @@ pub fn Search.next_round<T>(
 
   // It only passes over sizes that have no match, and a round has all of those of its size.
   claim if missed_nothing {
-    @misses_nothing(paired, left, right, equal) and every pair: Pair {
+    @misses_nothing(board, left, right, equal) and every pair: Pair {
       if @longest < pair.size <= old @longest
-          and @is_true_candidate(pair, paired, left, right, equal) {
+          and @is_true_candidate(pair, board, left, right, equal) {
         result is some(round) and round.proposes(pair)
       }
     }
   }
 
-  left_sequence = Sequence { prefixes: @left, is_paired: paired.left_paired }
-  right_sequence = Sequence { prefixes: @right, is_paired: paired.right_paired }
-  pair_count = paired.pairs.size
+  left_sequence = Sequence { prefixes: @left, is_paired: board.left_paired }
+  right_sequence = Sequence { prefixes: @right, is_paired: board.right_paired }
+  pair_count = board.pairs.size
   while @levels.pop() is some(level) {
     // Each pass either lowers the limit or adds a level that's closer to it.
     decreases (@longest, @longest - (@levels.last()?.regions.size else 0))
@@ -147,62 +147,62 @@ fn size_between(low: Size, high: Size) -> Size {
 
 // The claims are written in terms of these definitions.
 
-pub spec fn Search.is_candidate(self, pair: Pair, paired: Board) -> Bool {
-  sieve.is_candidate(pair, @left_sequence(paired), @right_sequence(paired))
+pub spec fn Search.is_candidate(self, pair: Pair, board: Board) -> Bool {
+  sieve.is_candidate(pair, @left_sequence(board), @right_sequence(board))
 }
 
 pub spec fn Search.is_true_candidate<T: Exact>(
   self,
   pair: Pair,
-  paired: Board,
+  board: Board,
   left: [T],
   right: [T],
   equal: fn(T, T) -> Bool,
 ) -> Bool {
-  sieve.is_true_candidate(pair, @left_sequence(paired), @right_sequence(paired), left, right, equal)
+  sieve.is_true_candidate(pair, @left_sequence(board), @right_sequence(board), left, right, equal)
 }
 
-pub spec fn Search.holds_every_candidate(self, paired: Board) -> Bool {
+pub spec fn Search.holds_every_candidate(self, board: Board) -> Bool {
   every level in @levels {
     every pair: Pair {
-      if @is_candidate(pair, paired) { level.regions.hold(pair) }
+      if @is_candidate(pair, board) { level.regions.hold(pair) }
     }
   }
 }
 
 pub spec fn Search.misses_nothing<T: Exact>(
   self,
-  paired: Board,
+  board: Board,
   left: [T],
   right: [T],
   equal: fn(T, T) -> Bool,
 ) -> Bool {
-  all_miss_nothing(@levels, @left_sequence(paired), @right_sequence(paired), left, right, equal)
+  all_miss_nothing(@levels, @left_sequence(board), @right_sequence(board), left, right, equal)
 }
 
 // Pairing more tokens makes no new candidates.
-pub proof fn still_misses_nothing<T: Exact>(
-  sizes: Search,
+pub proof fn Search.still_misses_nothing<T: Exact>(
+  self,
   before: Board,
   after: Board,
   left: [T],
   right: [T],
   equal: fn(T, T) -> Bool,
 ) {
-  require sizes.misses_nothing(before, left, right, equal), after.extends(before)
-  claim sizes.misses_nothing(after, left, right, equal)
+  require @misses_nothing(before, left, right, equal), after.extends(before)
+  claim @misses_nothing(after, left, right, equal)
 
   prove every pair: Pair {
-    if sizes.is_candidate(pair, after) { sizes.is_candidate(pair, before) }
+    if @is_candidate(pair, after) { @is_candidate(pair, before) }
   }
 }
 
-spec fn Search.left_sequence(self, paired: Board) -> Sequence {
-  Sequence { prefixes: @left, is_paired: paired.left_paired }
+spec fn Search.left_sequence(self, board: Board) -> Sequence {
+  Sequence { prefixes: @left, is_paired: board.left_paired }
 }
 
-spec fn Search.right_sequence(self, paired: Board) -> Sequence {
-  Sequence { prefixes: @right, is_paired: paired.right_paired }
+spec fn Search.right_sequence(self, board: Board) -> Sequence {
+  Sequence { prefixes: @right, is_paired: board.right_paired }
 }
 
 // Each level holds all of the true candidates that reach its size.

@@ -2,16 +2,16 @@
 part of account
 
 // Each of these pairs is the next after the one before it on the right, as well as on the left.
-spec fn is_run(ordered: Layout, start: Int, end: Int) -> Bool {
-  0 <= start <= end <= ordered.pairs.size
-    and every at in start..end { ordered.ranks[at] == ordered.ranks[start] + at - start }
+spec fn is_run(layout: Layout, start: Int, end: Int) -> Bool {
+  0 <= start <= end <= layout.pairs.size
+    and every at in start..end { layout.ranks[at] == layout.ranks[start] + at - start }
 }
 
 // The runs are in order, and none is empty or overlaps another.
-spec fn are_runs(ordered: Layout, runs: [Run]) -> Bool {
+spec fn are_runs(layout: Layout, runs: [Run]) -> Bool {
   every later, run in runs {
     run.start < run.end
-      and is_run(ordered, run.start, run.end)
+      and is_run(layout, run.start, run.end)
       and every earlier in 0..later { runs[earlier].end <= run.start }
   }
 }
@@ -32,23 +32,21 @@ spec fn Run.part_of(self, pairs: [Pair]) -> [Pair] {
 }
 
 // The numbers of the stretches just before and just after the run.
-spec fn Run.before(self, side: Side, ordered: Layout) -> Int { ordered.rank(side, @start) }
+spec fn Run.before(self, side: Side, layout: Layout) -> Int { layout.rank(side, @start) }
 
-spec fn Run.after(self, side: Side, ordered: Layout) -> Int {
-  @before(side, ordered) + @end - @start
-}
+spec fn Run.after(self, side: Side, layout: Layout) -> Int { @before(side, layout) + @end - @start }
 
 // No other pair has a rank that's inside a run's.
-proof fn run_stands_alone(run: Run, side: Side, ordered: Layout) {
-  require is_run(ordered, run.start, run.end), run.start < run.end
-  claim chain.is_in_order(ordered.pairs[run.start..run.end])
-  claim every at in 0..ordered.pairs.size {
-    if run.before(side, ordered) <= ordered.rank(side, at) < run.after(side, ordered) {
+proof fn run_stands_alone(run: Run, side: Side, layout: Layout) {
+  require is_run(layout, run.start, run.end), run.start < run.end
+  claim chain.is_in_order(layout.pairs[run.start..run.end])
+  claim every at in 0..layout.pairs.size {
+    if run.before(side, layout) <= layout.rank(side, at) < run.after(side, layout) {
       run.start <= at < run.end
     }
   } by {
-    rank = ordered.rank(side, at)
-    prove ordered.rank(side, run.start + rank - run.before(side, ordered)) == rank
+    rank = layout.rank(side, at)
+    prove layout.rank(side, run.start + rank - run.before(side, layout)) == rank
   }
 }
 
@@ -59,20 +57,20 @@ spec fn is_taken(
   count: Int,
   moves: [Move],
   runs: [Run],
-  ordered: Layout,
+  layout: Layout,
 ) -> Bool {
   any number in 0..min(count, min(moves.size, runs.size)) {
     span = span_of(moves[number], side)
-    (runs[number].before(side, ordered) == stretch
-        and span.start < ordered.stretch_end(side, stretch))
-      or (runs[number].after(side, ordered) == stretch
-        and span.end > ordered.stretch_start(side, stretch))
+    (runs[number].before(side, layout) == stretch
+        and span.start < layout.stretch_end(side, stretch))
+      or (runs[number].after(side, layout) == stretch
+        and span.end > layout.stretch_start(side, stretch))
   }
 }
 
-spec fn are_marked(marks: [Bool], side: Side, moves: [Move], runs: [Run], ordered: Layout) -> Bool {
-  marks.size == ordered.pairs.size + 1 and every stretch, mark in marks {
-    mark == is_taken(side, stretch, moves.size, moves, runs, ordered)
+spec fn are_marked(marks: [Bool], side: Side, moves: [Move], runs: [Run], layout: Layout) -> Bool {
+  marks.size == layout.pairs.size + 1 and every stretch, mark in marks {
+    mark == is_taken(side, stretch, moves.size, moves, runs, layout)
   }
 }
 
@@ -82,23 +80,23 @@ spec fn suits(
   number: Int,
   moves: [Move],
   runs: [Run],
-  ordered: Layout,
+  layout: Layout,
   margin: Int,
 ) -> Bool {
-  0 < ordered.stretch_end(side, stretch) - ordered.stretch_start(side, stretch) <= margin
-    and not is_taken(side, stretch, number, moves, runs, ordered)
+  0 < layout.stretch_end(side, stretch) - layout.stretch_start(side, stretch) <= margin
+    and not is_taken(side, stretch, number, moves, runs, layout)
 }
 
 // The move keeps its run's pairs, and has taken each end where both sides' stretches suit it.
-spec fn is_built(number: Int, moves: [Move], runs: [Run], ordered: Layout, margin: Int) -> Bool {
+spec fn is_built(number: Int, moves: [Move], runs: [Run], layout: Layout, margin: Int) -> Bool {
   move = moves.get(number) else return false
   run = runs.get(number) else return false
-  takes_before = suits(:left, run.before(:left, ordered), number, moves, runs, ordered, margin)
-    and suits(:right, run.before(:right, ordered), number, moves, runs, ordered, margin)
-  takes_after = suits(:left, run.after(:left, ordered), number, moves, runs, ordered, margin)
-    and suits(:right, run.after(:right, ordered), number, moves, runs, ordered, margin)
-  spans_run(move, :left, run, takes_before, takes_after, ordered)
-    and spans_run(move, :right, run, takes_before, takes_after, ordered)
+  takes_before = suits(:left, run.before(:left, layout), number, moves, runs, layout, margin)
+    and suits(:right, run.before(:right, layout), number, moves, runs, layout, margin)
+  takes_after = suits(:left, run.after(:left, layout), number, moves, runs, layout, margin)
+    and suits(:right, run.after(:right, layout), number, moves, runs, layout, margin)
+  spans_run(move, :left, run, takes_before, takes_after, layout)
+    and spans_run(move, :right, run, takes_before, takes_after, layout)
 }
 
 spec fn spans_run(
@@ -107,28 +105,28 @@ spec fn spans_run(
   run: Run,
   takes_before: Bool,
   takes_after: Bool,
-  ordered: Layout,
+  layout: Layout,
 ) -> Bool {
-  before = run.before(side, ordered)
-  after = run.after(side, ordered)
+  before = run.before(side, layout)
+  after = run.after(side, layout)
   start = if takes_before {
-    ordered.stretch_start(side, before)
+    layout.stretch_start(side, before)
   } else {
-    ordered.stretch_end(side, before)
+    layout.stretch_end(side, before)
   }
 
   end = if takes_after {
-    ordered.stretch_end(side, after)
+    layout.stretch_end(side, after)
   } else {
-    ordered.stretch_start(side, after)
+    layout.stretch_start(side, after)
   }
 
   span_of(move, side).start == start and span_of(move, side).end == end
 }
 
-spec fn are_built(moves: [Move], runs: [Run], ordered: Layout, margin: Int) -> Bool {
+spec fn are_built(moves: [Move], runs: [Run], layout: Layout, margin: Int) -> Bool {
   moves.size <= runs.size
-    and every number in 0..moves.size { is_built(number, moves, runs, ordered, margin) }
+    and every number in 0..moves.size { is_built(number, moves, runs, layout, margin) }
 }
 
 spec fn keep_their_runs(moves: [Move], runs: [Run], pairs: [Pair]) -> Bool {
@@ -137,21 +135,21 @@ spec fn keep_their_runs(moves: [Move], runs: [Run], pairs: [Pair]) -> Bool {
   }
 }
 
-proof fn runs_lie_apart(side: Side, runs: [Run], ordered: Layout) {
-  require are_runs(ordered, runs)
+proof fn runs_lie_apart(side: Side, runs: [Run], layout: Layout) {
+  require are_runs(layout, runs)
   claim every run in runs {
-    0 <= run.before(side, ordered) < run.after(side, ordered) <= ordered.pairs.size
-      and run.after(side, ordered) == ordered.rank(side, run.end - 1) + 1
+    0 <= run.before(side, layout) < run.after(side, layout) <= layout.pairs.size
+      and run.after(side, layout) == layout.rank(side, run.end - 1) + 1
   }
 
   claim every later, run in runs {
     every earlier in 0..later {
-      runs[earlier].after(side, ordered) <= run.before(side, ordered)
-        or run.after(side, ordered) <= runs[earlier].before(side, ordered)
+      runs[earlier].after(side, layout) <= run.before(side, layout)
+        or run.after(side, layout) <= runs[earlier].before(side, layout)
     }
   } by {
-    run_stands_alone(run, side, ordered)
-    run_stands_alone(runs[earlier], side, ordered)
+    run_stands_alone(run, side, layout)
+    run_stands_alone(runs[earlier], side, layout)
   }
 }
 
@@ -160,14 +158,14 @@ proof fn moves_lie_apart(
   moves: [Move],
   runs: [Run],
   kept: [Pair],
-  ordered: Layout,
+  layout: Layout,
   margin: Int,
 ) {
-  require are_runs(ordered, runs),
-    lie_outside(kept, runs, ordered.pairs),
-    are_built(moves, runs, ordered, margin)
+  require are_runs(layout, runs),
+    lie_outside(kept, runs, layout.pairs),
+    are_built(moves, runs, layout, margin)
   claim every move in moves {
-    span_of(move, side).start < span_of(move, side).end <= ordered.size_of(side)
+    span_of(move, side).start < span_of(move, side).end <= layout.size_of(side)
   }
 
   claim every later, move in moves {
@@ -184,17 +182,17 @@ proof fn moves_lie_apart(
     }
   }
 
-  layout.alternate(ordered, side)
-  runs_lie_apart(side, runs, ordered)
+  layout.alternates(side)
+  runs_lie_apart(side, runs, layout)
   prove every number, move in moves {
-    every at, pair in ordered.pairs {
+    every at, pair in layout.pairs {
       if at < runs[number].start or runs[number].end <= at {
         span_of(move, side).end <= side.start_of(pair)
           or side.end_of(pair) <= span_of(move, side).start
       }
     }
   } by {
-    run_stands_alone(runs[number], side, ordered)
+    run_stands_alone(runs[number], side, layout)
   }
 }
 

@@ -2,19 +2,19 @@
 part of tiling
 
 proof fn matches_are_candidates<T: Exact>(
-  sizes: Search,
-  paired: Board,
+  search: Search,
+  board: Board,
   left: [T],
   right: [T],
   equal: fn(T, T) -> Bool,
   hash: fn(T) -> u64,
 ) {
-  require sizes.left.are_of(left, hash), sizes.right.are_of(right, hash)
-  require paired.left_paired.size == left.size, paired.right_paired.size == right.size
+  require search.left.are_of(left, hash), search.right.are_of(right, hash)
+  require board.left_paired.size == left.size, board.right_paired.size == right.size
   claim if is_valid_hash(left, right, equal, hash) {
     every pair: Pair {
-      if greedy.is_available(pair, paired.pairs, left, right, equal) {
-        sizes.is_candidate(pair, paired)
+      if greedy.is_available(pair, board.pairs, left, right, equal) {
+        search.is_candidate(pair, board)
       }
     }
   }
