@@ -4,8 +4,9 @@
 // thousands of columns with its fingerprint. But those cells lie on only a few thousand diagonals.
 // A step down a diagonal moves both windows along by a token, so they line up the same tokens as
 // before, and two that differ spoil every cell until they've left the windows.
-import ./grid { Grid, are_in_step }
+import ./grid { Grid }
 import ./mismatches { Mismatches }
+import ./windows { are_in_step }
 
 // The columns where a diagonal starts, in a row that's one token after one with the fingerprint
 // `after`. The row's other columns carry on a diagonal from there.

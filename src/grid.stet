@@ -1,6 +1,6 @@
 // A round's windows, as a grid. Each left window is a row, and each right one is a column.
 import ../tiling { Pair }
-import ./rounds { Window, all_fit, is_free }
+import ./windows { Window, all_fit, is_free }
 
 pub data Grid { size: Size, rows: [Window], columns: [Window], right_paired: [Bool] }
 
@@ -15,12 +15,6 @@ pub inline fn Grid.is_free(self, column: Size) -> Bool {
 // Says whether a column could match a row that has this fingerprint.
 pub inline fn Grid.suits(self, column: Size, fingerprint: u64) -> Bool {
   @columns[column].fingerprint == fingerprint and @is_free(column)
-}
-
-// Says whether both windows exist, and are as many tokens apart as they are places in the list.
-pub fn are_in_step(windows: [Window], earlier: Int, later: Int) -> Bool {
-  0 <= earlier <= later < windows.size
-    and windows[later].start - windows[earlier].start == later - earlier
 }
 
 // The claims are written in terms of these definitions.

@@ -5,9 +5,7 @@ import ./greedy { are_best_first, is_available, none_left }
 import ./grid { Grid }
 import ./mismatches { Mismatches }
 import ./sweep { Sweep }
-
-// Consecutive tokens that may have a match on the other side.
-pub data Window { start: Size, fingerprint: u64 }
+import ./windows { Window, all_fit, are_in_order, has_window, is_free }
 
 // Each side's windows are in order of position, and include all that have a match of this size.
 pub data Round { size: Size, left: List<Window>, right: List<Window> } where size > 0
@@ -123,12 +121,6 @@ fn Round.grid(self, right_paired: [Bool]) -> Grid {
   Grid { size: @size, rows: @left, columns: @right, right_paired }
 }
 
-// Says whether a window has no paired token. Only its ends need a look, because pairs are taken
-// longest first, so none is short enough to lie between them.
-pub fn is_free(is_paired: [Bool], start: Size, size: Size) -> Bool {
-  not is_paired[start] and not is_paired[start + size - 1]
-}
-
 pub spec fn Round.proposes(self, pair: Pair) -> Bool {
   pair.size == @size and any window in @left {
     window.start == pair.left and has_window(@right, pair.right, window.fingerprint)
@@ -139,18 +131,4 @@ pub spec fn Round.fits(self, left_size: Int, right_size: Int) -> Bool {
   all_fit(@left, @size, left_size) and all_fit(@right, @size, right_size)
 }
 
-pub spec fn all_fit(windows: [Window], size: Int, token_count: Int) -> Bool {
-  windows.size <= token_count and every window in windows { window.start + size <= token_count }
-}
-
 pub spec fn Round.is_in_order(self) -> Bool { are_in_order(@left) and are_in_order(@right) }
-
-pub spec fn are_in_order(windows: [Window]) -> Bool {
-  every later in 0..windows.size {
-    every earlier in 0..later { windows[earlier].start < windows[later].start }
-  }
-}
-
-pub spec fn has_window(windows: [Window], start: Int, fingerprint: u64) -> Bool {
-  any window in windows { window.start == start and window.fingerprint == fingerprint }
-}

@@ -2,7 +2,8 @@
 import ../tiling { Pair, Span }
 import ./mismatches { Mismatches }
 import ./rolling { Prefixes, Width, fingerprint_of }
-import ./rounds { Round, Window, are_in_order, has_window, is_free }
+import ./rounds { Round }
+import ./windows { Window, all_fit, are_in_order, has_window, is_free }
 
 part proofs/sieve
 
@@ -136,11 +137,11 @@ pub fn Regions.confirm<T>(
 }
 
 fn regions_of(windows: [Window], size: Size) -> List<Span> {
-  proved require size > 0, are_in_order(windows), rounds.all_fit(windows, size, Size.max_items())
+  proved require size > 0, are_in_order(windows), all_fit(windows, size, Size.max_items())
   claim are_staggered(result, size)
   claim every window in windows { encloses(result, window.start, size) }
   claim every limit: Size {
-    if rounds.all_fit(windows, size, limit) { all_end_by(result, limit) }
+    if all_fit(windows, size, limit) { all_end_by(result, limit) }
   }
 
   var regions = List<Span>()
@@ -184,12 +185,12 @@ pub fn Regions.round(self, left: Sequence, right: Sequence) -> Round {
 fn Sequence.windows_in(self, regions: [Span], size: Size) -> List<Window> {
   proved require size > 0, are_staggered(regions, size), all_end_by(regions, @size())
   claim are_in_order(result) and @all_listed(result, regions, size)
-  claim rounds.all_fit(result, size, @size())
+  claim all_fit(result, size, @size())
 
   var windows = List<Window>(), visited: Visited = proof_only([])
   @each_window(regions, Width.new(size), edit visited, window => {
     invariant windows == visited and windows.size <= next_start(visited)
-    invariant rounds.all_fit(windows, size, @size())
+    invariant all_fit(windows, size, @size())
 
     windows.push(window)
   })
