@@ -7,6 +7,7 @@ import ./src/board { Board }
 import ./src/chain
 import ./src/greedy
 import ./src/mismatches { Mismatches }
+import ./src/play
 import ./src/search { Search }
 import ./src/sides
 import ./src/spans
@@ -99,7 +100,7 @@ pub fn tile<T>(
     }
 
     spec before = board
-    round.play(edit board, edit mismatches, left, right, equal)
+    play.take_matches(round, edit board, edit mismatches, left, right, equal)
     proof search.still_misses_nothing(before, board, left, right, equal)
     proof matches_are_candidates(search, board, left, right, equal, hash)
   }

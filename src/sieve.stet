@@ -3,6 +3,7 @@ import ../tiling { Pair, Span }
 import ./mismatches { Mismatches }
 import ./rolling { Prefixes, Width, fingerprint_of }
 import ./rounds { Round }
+import ./sweep { Sweep }
 import ./windows { Window, all_fit, are_in_order, has_window, is_free }
 
 part proofs/sieve
@@ -129,10 +130,57 @@ pub fn Regions.confirm<T>(
     }
   }
 
-  windows = @round(left_sequence, right_sequence)
-    .plausible_left(right_sequence.is_paired, edit mismatches, left, right, equal)
+  round = @round(left_sequence, right_sequence)
+  windows = plausible_rows(round, right_sequence.is_paired, edit mismatches, left, right, equal)
   kept = Regions { size: @size, left: regions_of(windows, @size), right: copy @right }
   proof longer_matches_are_held(self, kept, left_sequence, right_sequence, left, right, equal)
+  kept
+}
+
+// Returns the rows that have a match, or that overlap an earlier one that does. Finding a match
+// takes `size` comparisons, which is too many to spend on every row.
+fn plausible_rows<T>(
+  round: Round,
+  right_paired: [Bool],
+  edit mismatches: Mismatches,
+  left: [T],
+  right: [T],
+  equal: pure fn(T, T) -> Bool,
+) -> List<Window> {
+  proved require round.fits(left.size, right.size), right_paired.size >= right.size
+  claim result.size <= round.rows.size and every window in result { round.rows.has(window) }
+  claim if round.is_in_order() { are_in_order(result) }
+  claim every pair: Pair {
+    if round.proposes(pair)
+        and pair.is_match(left, right, equal)
+        and is_free(right_paired, pair.right, round.size) {
+      any window in result { window.start == pair.left }
+    }
+  }
+
+  var sweep = Sweep.new(round), kept = List<Window>(), trusted_until = 0, next_row = 0
+  for row, window in round.rows {
+    invariant round.is_indexed_by(sweep.copies, right_paired)
+      and round.is_barren(row, next_row, right_paired, left, right, equal)
+    invariant every done in 0..row {
+      kept.has(round.rows[done])
+        or round.is_barren(done, done + 1, right_paired, left, right, equal)
+    }
+
+    if row < next_row { continue }
+    if window.start >= trusted_until {
+      outcome = sweep.first_match(row, round, right_paired, edit mismatches, left, right, equal)
+      if outcome is :none_before(end) {
+        next_row = end
+        continue
+      }
+
+      trusted_until = window.start + round.size
+    }
+
+    kept.push(window)
+  }
+
   kept
 }
 
@@ -179,7 +227,11 @@ pub fn Regions.round(self, left: Sequence, right: Sequence) -> Round {
     }
   }
 
-  Round { size: @size, left: left.windows_in(@left, @size), right: right.windows_in(@right, @size) }
+  Round {
+    size: @size,
+    rows: left.windows_in(@left, @size),
+    columns: right.windows_in(@right, @size),
+  }
 }
 
 fn Sequence.windows_in(self, regions: [Span], size: Size) -> List<Window> {

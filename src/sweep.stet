@@ -1,7 +1,7 @@
-// Finds the first match of each left window in turn, among the right ones with its fingerprint.
+// Finds the first match of each row in turn, among the columns with its fingerprint.
 import ./diagonals
-import ./grid { Grid }
 import ./mismatches { Mismatches, short }
+import ./rounds { Round }
 
 // `copies` has the columns with each fingerprint. They're stored last to first, so that the ones
 // that get paired are cheap to remove.
@@ -14,19 +14,19 @@ pub type Outcome = match_in(Size) | none_before(Size)
 // Trying this many columns is about as quick as ruling the row out ahead of time.
 const few = 4
 
-pub fn Sweep.new(cells: Grid) -> Sweep {
-  claim cells.is_indexed_by(result.copies)
+pub fn Sweep.new(round: Round) -> Sweep {
+  claim every right_paired: List<Bool> { round.is_indexed_by(result.copies, right_paired) }
 
   var copies = Map<u64, List<Size>>()
-  for column, window in reverse cells.columns {
-    invariant copies.size <= cells.columns.size - column
+  for column, window in reverse round.columns {
+    invariant copies.size <= round.columns.size - column
     invariant every _, columns in copies {
-      columns.size <= cells.columns.size - column
-        and every done in columns { column <= done < cells.columns.size }
+      columns.size <= round.columns.size - column
+        and every done in columns { column <= done < round.columns.size }
     }
 
-    invariant every done in column..cells.columns.size {
-      copies.get(cells.columns[done].fingerprint) is some(columns) and columns.has(done)
+    invariant every done in column..round.columns.size {
+      copies.get(round.columns[done].fingerprint) is some(columns) and columns.has(done)
     }
 
     copies.get_or_insert(window.fingerprint, []).push(column)
@@ -40,53 +40,68 @@ pub fn Sweep.new(cells: Grid) -> Sweep {
 pub inline fn Sweep.first_match<T>(
   edit self,
   row: Size,
-  cells: Grid,
+  round: Round,
+  right_paired: [Bool],
   edit mismatches: Mismatches,
   left: [T],
   right: [T],
   equal: pure fn(T, T) -> Bool,
 ) -> Outcome {
-  proved require cells.fits(left.size, right.size),
-    cells.is_indexed_by(@copies),
-    row < cells.rows.size
-  claim cells.is_indexed_by(@copies)
+  proved require round.fits(left.size, right.size),
+    right_paired.size >= right.size,
+    round.is_indexed_by(@copies, right_paired),
+    row < round.rows.size
+  claim round.is_indexed_by(@copies, right_paired)
   claim match result {
-    :match_in(column) => cells.is_vacant(column)
-      and cells.pair(row, column).is_match(left, right, equal)
-      and every earlier in 0..column { not cells.matches(row, earlier, left, right, equal) }
-    :none_before(end) => row < end and cells.is_barren(row, end, left, right, equal)
+    :match_in(column) => round.is_vacant(column, right_paired)
+      and round.pair(row, column).is_match(left, right, equal)
+      and every earlier in 0..column {
+        not round.matches(row, earlier, right_paired, left, right, equal)
+      }
+    :none_before(end) => row < end and round.is_barren(row, end, right_paired, left, right, equal)
   }
 
-  edit columns = @copies.get(cells.rows[row].fingerprint) else return :none_before(row + 1)
+  edit columns = @copies.get(round.rows[row].fingerprint) else return :none_before(row + 1)
   var found: Size? = none, paired_from = columns.size
   for at, column in reverse columns {
-    invariant every tried in columns[at..] { not cells.matches(row, tried, left, right, equal) }
+    invariant every tried in columns[at..] {
+      not round.matches(row, tried, right_paired, left, right, equal)
+    }
 
-    if not cells.is_free(column) {
+    if not round.is_free(column, right_paired) {
       paired_from = at
-    } else if not mismatches.blocks_differ(cells.pair(row, column), left, right, equal) {
+    } else if not mismatches.blocks_differ(round.pair(row, column), left, right, equal) {
       found = column
       break
     }
   }
 
-  if paired_from < columns.size { drop_paired(edit columns, paired_from, cells) }
+  if paired_from < columns.size { drop_paired(edit columns, paired_from, round, right_paired) }
   if found is some(column) { return :match_in(column) }
-  if columns.size <= few or cells.size <= short { return :none_before(row + 1) }
+  if columns.size <= few or round.size <= short { return :none_before(row + 1) }
   :none_before(
-    diagonals.first_possible_row(row + 1, cells, @copies, mismatches, left, right, equal)
+    diagonals.first_possible_row(
+      row + 1,
+      round,
+      right_paired,
+      @copies,
+      mismatches,
+      left,
+      right,
+      equal,
+    )
   )
 }
 
 // Removes the paired columns from a position on, so that the next row needn't pass them again.
-fn drop_paired(edit columns: List<Size>, from: Size, cells: Grid) {
+fn drop_paired(edit columns: List<Size>, from: Size, round: Round, right_paired: [Bool]) {
   proved require from <= columns.size, are_falling(columns)
   claim are_falling(columns) and every column in columns { (old columns).has(column) }
   claim every column in old columns {
-    if cells.is_vacant(column) { columns.has(column) }
+    if round.is_vacant(column, right_paired) { columns.has(column) }
   }
 
-  free = columns[from..].filter(column => cells.is_free(column))
+  free = columns[from..].filter(column => round.is_free(column, right_paired))
   columns.truncate(from)
   columns.extend(free)
 }
