@@ -2,14 +2,13 @@
 // pairs without a long wait.
 import fnv
 import random
-import tasks
 import tiling { MinLength, Pair, Tiling }
+import ./support/timing { in_time }
 
 data WrongPairs { case: Text }
-data TooSlow { case: Text }
 
 // A case should take under a second. Without the advice, each large one takes 10 s or more.
-const limits = tasks.Limits { cpu: :total(5s) }
+const limit = 5s
 const missing = 0.0 / 0.0
 
 fn main() {
@@ -52,11 +51,7 @@ fn compare_readings(left: [F64], right: [F64], min_length: MinLength) -> Tiling 
 }
 
 fn check(case: Str, compare: pure fn() -> Tiling, expected: [Pair]) {
-  found = tasks.isolated(limits, f: () => compare()) catch tasks.StopReport(_) {
-    fail TooSlow { case }
-  }
-
-  if found.pairs != expected { fail WrongPairs { case } }
+  if in_time(case, limit, compare).pairs != expected { fail WrongPairs { case } }
 }
 
 // Returns the pairs of two sequences that only differ in the first token of each period.

@@ -1,12 +1,11 @@
 // Changes some tokens in a way that the hash doesn't see, and expects the answer that a perfect
 // hash gives, without a long wait.
 import random
-import tasks
 import tiling { Tiling }
+import ./support/timing { in_time }
 
 data Case { shape: Shape, changes: Int, min_length: Int }
 data WrongAnswer { case: Case }
-data TooSlow { case: Case }
 
 type Shape = in_place | long_passages_moved | short_passages_moved | repeated_phrases
 
@@ -14,7 +13,7 @@ const size = 100_000
 const vocabulary = 1 << 16
 
 // Each case should take well under a second, which leaves room for a slow machine.
-const limits = tasks.Limits { cpu: :total(5s) }
+const limit = 5s
 
 fn main() {
   var rng = random.new(1)
@@ -37,13 +36,7 @@ fn check(case: Case, edit rng: random.Rng) {
   }
 
   expected = tiling.tile(left, right, case.min_length, (a, b) => a == b, token => u64.wrap(token))
-  found = tasks.isolated(
-    limits,
-    f: () => tile_with_collisions(left, right, case.min_length),
-  ) catch tasks.StopReport(_) {
-    fail TooSlow { case }
-  }
-
+  found = in_time("{case}", limit, () => tile_with_collisions(left, right, case.min_length))
   if found != expected { fail WrongAnswer { case } }
 }
 

@@ -1,12 +1,11 @@
 // Draws traces of a loop with up to three odd events, which the hash takes for ordinary ones.
 // Wherever they are and whatever they equal, there mustn't be a long wait.
 import random
-import tasks
 import tiling
+import ./support/timing { in_time }
 
 data Case { period: Int, oddity: Oddity, count: Int }
 data WrongAnswer { case: Case }
-data TooSlow { case: Case }
 
 // What an odd event equals.
 type Oddity = nothing | other_odd_events | another_event_of_the_loop | some_ordinary_copies
@@ -22,7 +21,7 @@ fn is_close(a: Event, b: Event) -> Bool {
 const size = 200_000
 
 // A case should take under a second, and quadratic time would be minutes.
-const limits = tasks.Limits { cpu: :total(10s) }
+const limit = 10s
 
 fn main() {
   var rng = random.new(1)
@@ -51,12 +50,11 @@ fn check(case: Case, edit rng: random.Rng) {
   }
 
   min_length = [1, 5, 50][rng.below(3)]
-  found = tasks.isolated(
-    limits,
-    f: () => tiling.tile(left, right, min_length, is_close, event => u64(event.kind)),
-  ) catch tasks.StopReport(_) {
-    fail TooSlow { case }
-  }
+  found = in_time(
+    "{case}",
+    limit,
+    () => tiling.tile(left, right, min_length, is_close, event => u64(event.kind)),
+  )
 
   // No hash can tell an odd event from the ordinary ones if it equals some of them.
   if case.oddity == :some_ordinary_copies { return }

@@ -1,11 +1,10 @@
 // Compares traces of a loop in which a few events differ in a way that the hash doesn't see.
-import tasks
 import tiling
+import ./support/timing { in_time }
 
 data WrongPairs { case: Text }
-data TooSlow { case: Text }
 
-const limits = tasks.Limits { cpu: :total(10s) }
+const limit = 10s
 
 fn main() {
   short = trace(4, 50_000)
@@ -43,12 +42,11 @@ fn main() {
 
 // Each pair is given as (left, right, size).
 fn check(case: Str, left: [Int], right: [Int], expected: [(Int, Int, Int)]) {
-  found = tasks.isolated(
-    limits,
-    f: () => tiling.tile(left, right, 5, (a, b) => a == b, event => u64(event % 256)),
-  ) catch tasks.StopReport(_) {
-    fail TooSlow { case }
-  }
+  found = in_time(
+    case,
+    limit,
+    () => tiling.tile(left, right, 5, (a, b) => a == b, event => u64(event % 256)),
+  )
 
   pairs: List<(Int, Int, Int)> = found.pairs.map(pair => (pair.left, pair.right, pair.size))
   if pairs != expected { fail WrongPairs { case } }
