@@ -1,6 +1,7 @@
 // Times the package on several shapes of input. Its argument is the number of tokens on each side.
 import random
 import tiling
+import ../test/support/drafts { prose, shuffled }
 
 const min_length = 5
 const gap = 5
@@ -63,24 +64,7 @@ fn time_with(name: Str, left: [Int], right: [Int], minimum: Int, hash: pure fn(I
   }
 }
 
-// Words of a large vocabulary, of which a few are very common.
-fn prose(size: Int, edit rng: random.Rng) -> List<Int> {
-  List.filled_by(size, _ => rng.below(2 << rng.below(16)))
-}
-
 fn noise(size: Int, edit rng: random.Rng) -> List<Int> { List.filled_by(size, _ => rng.below(2)) }
-
-fn shuffled(tokens: [Int], longest_piece: Int, edit rng: random.Rng) -> List<Int> {
-  var pieces = List<List<Int>>(), at = 0
-  while at < tokens.size {
-    piece = tokens[at..].first_items(rng.between(1, longest_piece))
-    pieces.push(piece)
-    at += piece.size
-  }
-
-  rng.shuffle(edit pieces)
-  pieces.join([])
-}
 
 // Twenty different loops of four events, each of which runs up to a hundred times in a row.
 fn loops(size: Int, edit rng: random.Rng) -> List<Int> {

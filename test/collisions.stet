@@ -2,6 +2,7 @@
 // hash gives, without a long wait.
 import random
 import tiling { Tiling }
+import ./support/drafts { prose, shuffled }
 import ./support/timing { in_time }
 
 data Case { shape: Shape, changes: Int, min_length: Int }
@@ -63,11 +64,6 @@ fn Shape.draw(self, min_length: Int, edit rng: random.Rng) -> (List<Int>, List<I
   }
 }
 
-// Words of a large vocabulary, of which a few are very common.
-fn prose(count: Int, edit rng: random.Rng) -> List<Int> {
-  List.filled_by(count, _ => rng.below(2 << rng.below(16)))
-}
-
 // The separator keeps each match down to one phrase, so that many matches tie.
 fn repeated(phrases: [List<Int>], separator: Int, edit rng: random.Rng) -> List<Int> {
   var tokens = List<Int>()
@@ -77,16 +73,4 @@ fn repeated(phrases: [List<Int>], separator: Int, edit rng: random.Rng) -> List<
   }
 
   tokens
-}
-
-fn shuffled(tokens: [Int], longest_piece: Int, edit rng: random.Rng) -> List<Int> {
-  var pieces = List<List<Int>>(), at = 0
-  while at < tokens.size {
-    piece = tokens[at..].first_items(rng.between(1, longest_piece))
-    pieces.push(piece)
-    at += piece.size
-  }
-
-  rng.shuffle(edit pieces)
-  pieces.join([])
 }
