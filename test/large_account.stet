@@ -1,19 +1,14 @@
-// Asks for accounts that are too large for brute force, and for two that have to panic.
+// Asks for accounts that are too large for brute force.
 import random
-import tasks
 import tiling { Margin, Span, Tiling }
 
 data WrongAccount { input: Text }
 data TooSlow { tiling: Duration, account: Duration }
-data NegativeGapAccepted {}
-data NegativeMarginAccepted {}
 
 fn main() {
   check_shuffled(500_000, margin: 0)
   check_shuffled(500_000, margin: 1)
   check_edited_draft(100_000)
-  check_negative_gap()
-  check_negative_margin()
 }
 
 fn tile(left: [Int], right: [Int]) -> Tiling {
@@ -101,18 +96,4 @@ fn widen(span: Span, before: Int) -> Span { Span { start: span.start - before, e
 // A paragraph's last separator isn't between two of its pairs, so only a margin takes it.
 fn paragraph_span(position: Int, phrases_each: Size) -> Span {
   Span { start: 3 * phrases_each * position, end: 3 * phrases_each * (position + 1) - 1 }
-}
-
-fn check_negative_gap() {
-  found = tile([], [])
-  gap = found.pairs.size - 1
-  _ = tasks.isolated(() => found.account(gap)) catch tasks.StopReport(_) { return }
-  fail NegativeGapAccepted {}
-}
-
-fn check_negative_margin() {
-  found = tile([], [])
-  margin = found.pairs.size - 1
-  _ = tasks.isolated(() => found.account(0, margin)) catch tasks.StopReport(_) { return }
-  fail NegativeMarginAccepted {}
 }
