@@ -3,9 +3,7 @@
 import fnv
 import random
 import tiling { MinLength, Pair, Tiling }
-import ./support/timing { in_time }
-
-data WrongPairs { case: Text }
+import ./support/timing { check_pairs }
 
 // A case should take under a second. Without the advice, each large one takes 10 s or more.
 const limit = 5s
@@ -13,13 +11,18 @@ const missing = 0.0 / 0.0
 
 fn main() {
   outage = List.filled_by(100_000, at => if 20_000 <= at < 70_000 { missing } else { F64(at) })
-  check("an outage", () => compare_readings(outage, outage, 5), [
+  check_pairs("an outage", limit, () => compare_readings(outage, outage, 5), [
     Pair { left: 70_000, right: 70_000, size: 30_000 },
     Pair { left: 0, right: 0, size: 20_000 },
   ])
 
   patchy = List.filled_by(1_000_000, at => if at % 20 == 0 { missing } else { F64(at) })
-  check("every 20th is missing", () => compare_readings(patchy, patchy, 1), between(50_000, 20))
+  check_pairs(
+    "every 20th is missing",
+    limit,
+    () => compare_readings(patchy, patchy, 1),
+    between(50_000, 20),
+  )
 
   var rng = random.new(1)
   for number in 0..1000 {
@@ -27,13 +30,19 @@ fn main() {
     right = drawn_readings(edit rng)
     min_length = rng.between(1, 4)
     plain = tiling.tile(left, right, min_length, (a, b) => a == b, x => (x + 0.0).bits())
-    check("drawn readings {number}", () => compare_readings(left, right, min_length), plain.pairs)
+    check_pairs(
+      "drawn readings {number}",
+      limit,
+      () => compare_readings(left, right, min_length),
+      plain.pairs,
+    )
   }
 
   before = draft("user")
   after = draft("User")
-  check(
+  check_pairs(
     "a word is renamed",
+    limit,
     () => tiling.tile(before, after, 1, (a, b) => a == b, word => fnv.hash_64(word)),
     between(30_000, 30),
   )
@@ -48,10 +57,6 @@ fn compare_readings(left: [F64], right: [F64], min_length: MinLength) -> Tiling 
     equal: (a, b) => a.0 == b.0,
     hash: ((x, tag)) => if x.is_nan() { tag } else { (x + 0.0).bits() },
   )
-}
-
-fn check(case: Str, compare: pure fn() -> Tiling, expected: [Pair]) {
-  if in_time(case, limit, compare).pairs != expected { fail WrongPairs { case } }
 }
 
 // Returns the pairs of two sequences that only differ in the first token of each period.

@@ -1,8 +1,6 @@
 // Compares traces of a loop in which a few events differ in a way that the hash doesn't see.
-import tiling
-import ./support/timing { in_time }
-
-data WrongPairs { case: Text }
+import tiling { Pair }
+import ./support/timing { check_pairs }
 
 const limit = 10s
 
@@ -42,14 +40,12 @@ fn main() {
 
 // Each pair is given as (left, right, size).
 fn check(case: Str, left: [Int], right: [Int], expected: [(Int, Int, Int)]) {
-  found = in_time(
+  check_pairs(
     case,
     limit,
     () => tiling.tile(left, right, 5, (a, b) => a == b, event => u64(event % 256)),
+    expected.map(pair => Pair { left: pair.0, right: pair.1, size: pair.2 }),
   )
-
-  pairs: List<(Int, Int, Int)> = found.pairs.map(pair => (pair.left, pair.right, pair.size))
-  if pairs != expected { fail WrongPairs { case } }
 }
 
 fn trace(events: Int, turns: Int) -> List<Int> {

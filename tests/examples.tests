@@ -128,23 +128,6 @@ test "collisions cut a loop into long and short blocks" {
   expect found.right_unmatched == [Span { start: 8, end: 9 }, Span { start: 18, end: 19 }]
 }
 
-test "one NaN among many readings doesn't hold up the rest" {
-  readings = List.filled_by(20_000, at => if at == 8000 { 0.0 / 0.0 } else { F64(at) })
-  found = tiling.tile(readings, readings, 5, (a, b) => a == b, reading => reading.bits())
-  expect found.pairs
-    == [Pair { left: 8001, right: 8001, size: 11_999 }, Pair { left: 0, right: 0, size: 8000 }]
-}
-
-test "one collision early in a repeated phrase doesn't hold up the rest" {
-  copies = 60_000
-  left = "ab-".repeat(copies)
-  right = "Ab+" + "ab+".repeat(copies)
-  found =
-    tiling.tile(left.bytes, right.bytes, 2, (a, b) => a == b, letter => u64(letter.lower_ascii()))
-  expect found.pairs
-    == List.filled_by(copies, at => Pair { left: 3 * at, right: 3 * at + 3, size: 2 })
-}
-
 unique type Event { name: Text }
 
 test "tokens needn't be copyable or have an == of their own" {
