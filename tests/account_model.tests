@@ -1,5 +1,5 @@
-// An account by brute force, written from the ticket's words. It calls nothing in the package, and
-// has to stay that way.
+// An account by brute force, which follows README.md's rules for what moved, what stayed and what a
+// margin takes. It calls nothing in the package, and has to stay that way.
 import tiling { Account, Move, Pair, Span, Step }
 
 pub fn account(
