@@ -5,21 +5,25 @@ import ../tiling { Pair }
 import ./suspects { Suspects }
 
 // Pairs whose blocks are the same distance apart lie on one diagonal, and line up the same tokens.
-// For each diagonal, `hints` has the left position of the latest mismatch. It's empty until there's
-// been one.
+// For each diagonal, `hints` has the left position of the latest mismatch. It's empty until
+// there's one to keep, so input with no collisions doesn't pay for it.
 //
 // In a loop, one odd token spoils thousands of diagonals. There's no telling which token of a
 // mismatch is the odd one, so both become suspects.
-pub type Mismatches { hints: List<Size>, on_left: Suspects, on_right: Suspects }
+pub type Mismatches {
+  pub readonly any_found: Bool,
+  hints: List<Size>,
+  on_left: Suspects,
+  on_right: Suspects,
+}
 
-// Reading a block of up to this many tokens is about as quick as recalling a mismatch in it.
+// Reading a block of up to this many tokens is about as quick as recalling a mismatch in it, so
+// where it differs isn't kept.
 pub const short = 8
 
 pub fn Mismatches.new() -> Mismatches {
-  Mismatches { hints: [], on_left: Suspects.new(), on_right: Suspects.new() }
+  Mismatches { any_found: false, hints: [], on_left: Suspects.new(), on_right: Suspects.new() }
 }
-
-pub fn Mismatches.any_found(self) -> Bool { not @hints.is_empty() }
 
 // Says whether the pair's blocks differ in any token.
 pub fn Mismatches.blocks_differ<T>(
@@ -38,8 +42,9 @@ pub fn Mismatches.blocks_differ<T>(
   // Windows are tried in order of position, so the last mismatch is the one that spoils the most.
   for offset in reverse 0..pair.size {
     if differ(pair, offset, left, right, equal) {
-      @hints.grow_to(right.size, 0)
+      @any_found = true
       if is_long {
+        @hints.grow_to(right.size, 0)
         @hints[diagonal(pair, right.size)] = pair.left + offset
         @on_left.add(pair.left + offset)
         @on_right.add(pair.right + offset)

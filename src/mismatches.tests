@@ -12,7 +12,7 @@ test "earlier comparisons never change an answer" (
     differs = left[i..i + pair.size] != right[j..j + pair.size]
     any_differed = any_differed or differs
     expect mismatches.blocks_differ(pair, left, right, (a, b) => a == b) == differs
-    expect mismatches.any_found() == any_differed
+    expect mismatches.any_found == any_differed
   }
 }
 

@@ -113,7 +113,7 @@ pub fn Search.next_round<T>(
     }
 
     // Confirming is much slower than sifting, so it waits until the fingerprints have been wrong.
-    is_confirmed = mismatches.any_found()
+    is_confirmed = mismatches.any_found
     if is_confirmed and not (level.is_confirmed and level.pair_count == pair_count) {
       // allow(slow-guard): Checking that the regions fit is far quicker than confirming them.
       regions = regions.confirm(left_sequence, right_sequence, edit mismatches, left, right, equal)

@@ -48,7 +48,7 @@ test "confirming drops a collision, unless it overlaps a match" {
   regions = Regions.whole(4, left.size, right.size)
     .confirm(sequence, sequence, edit mismatches, left, right, (a, b) => a == b)
   expect regions.left == [Span { start: 4, end: 11 }]
-  expect mismatches.any_found()
+  expect mismatches.any_found
 }
 
 test "a filter never forgets a fingerprint" (fingerprints: List<u64>, capacity: u8) {
