@@ -29,9 +29,10 @@ pub type Search {
     @longest < @min_length
   }
 
-// pair_count is how many pairs there were when the regions were sifted, or none if they never
-// were. A new pair may take the only real match, so they then need confirming again too.
-type Level { regions: Regions, pair_count: Size?, is_confirmed: Bool = false }
+// `stage` is how far the regions had been narrowed when the board had `pair_count` pairs.
+type Level { regions: Regions, stage: Stage, pair_count: Size }
+
+type Stage = stale | sifted | confirmed
 
 pub fn Search.new<T>(left: [T], right: [T], min_length: Int, hash: pure fn(T) -> u64) -> Search {
   require min_length >= 1
@@ -43,7 +44,7 @@ pub fn Search.new<T>(left: [T], right: [T], min_length: Int, hash: pure fn(T) ->
   var levels = List<Level>()
   if min_length <= longest {
     whole = Regions.whole(min_length, left.size, right.size)
-    levels.push(Level { regions: whole, pair_count: none })
+    levels.push(Level { regions: whole, stage: :stale, pair_count: 0 })
   }
 
   Search {
@@ -92,7 +93,7 @@ pub fn Search.next_round<T>(
   left_sequence = Sequence { prefixes: @left, is_paired: board.left_paired }
   right_sequence = Sequence { prefixes: @right, is_paired: board.right_paired }
   pair_count = board.pairs.size
-  while @levels.pop() is some(level) {
+  while @levels.pop() is some(popped) {
     // Each pass either lowers the limit or adds a level that's closer to it.
     decreases (@longest, @longest - (@levels.last()?.regions.size else 0))
     invariant @longest <= old @longest
@@ -105,34 +106,59 @@ pub fn Search.next_round<T>(
         }
     }
 
+    level = popped.refreshed(
+      pair_count,
+      left_sequence,
+      right_sequence,
+      edit mismatches,
+      left,
+      right,
+      equal,
+    )
     size = level.regions.size
-    var regions = if level.pair_count == pair_count {
-      take level.regions
-    } else {
-      level.regions.sift(size, left_sequence, right_sequence)
-    }
-
-    // Confirming is much slower than sifting, so it waits until the fingerprints have been wrong.
-    is_confirmed = mismatches.any_found
-    if is_confirmed and not (level.is_confirmed and level.pair_count == pair_count) {
-      // allow(slow-guard): Checking that the regions fit is far quicker than confirming them.
-      regions = regions.confirm(left_sequence, right_sequence, edit mismatches, left, right, equal)
-    }
-
-    @longest = min(@longest, regions.longest_possible())
+    @longest = min(@longest, level.regions.longest_possible())
     if @longest == size {
       @longest -= 1
-      return regions.round(left_sequence, right_sequence)
+      return level.regions.round(left_sequence, right_sequence)
     }
 
     if @longest > size {
-      longer = regions.sift(size_between(size, @longest), left_sequence, right_sequence)
-      @levels.push(Level { regions, pair_count, is_confirmed })
-      @levels.push(Level { regions: longer, pair_count })
+      longer = level.regions.sift(size_between(size, @longest), left_sequence, right_sequence)
+      @levels.push(level)
+      @levels.push(Level { regions: longer, stage: :sifted, pair_count })
     }
   }
 
   none
+}
+
+// Narrows the level for a board that has `pair_count` pairs, without repeating what's been done.
+inline fn Level.refreshed<T>(
+  take self,
+  pair_count: Size,
+  left_sequence: Sequence,
+  right_sequence: Sequence,
+  edit mismatches: Mismatches,
+  left: [T],
+  right: [T],
+  equal: pure fn(T, T) -> Bool,
+) -> Level {
+  // A new pair may have taken the only real match, so it undoes confirming as well as sifting.
+  var stage = if @pair_count == pair_count { @stage } else { Stage.stale }
+  var regions = take @regions
+  if stage == :stale {
+    regions = regions.sift(regions.size, left_sequence, right_sequence)
+    stage = :sifted
+  }
+
+  // Confirming is much slower than sifting, so it waits until the fingerprints have been wrong.
+  if stage == :sifted and mismatches.any_found {
+    // allow(slow-guard): Checking that the regions fit is far quicker than confirming them.
+    regions = regions.confirm(left_sequence, right_sequence, edit mismatches, left, right, equal)
+    stage = :confirmed
+  }
+
+  Level { regions, stage, pair_count }
 }
 
 // Returns the geometric mean, rounded up, which finds a match's order of magnitude in fewer steps
