@@ -38,7 +38,9 @@ pub fn Search.new<T>(left: [T], right: [T], min_length: Int, hash: pure fn(T) ->
   require min_length >= 1
   claim result.min_length == min_length and result.longest == min(left.size, right.size)
   claim result.left.are_of(left, hash) and result.right.are_of(right, hash)
-  claim every board: Board { result.holds_every_candidate(board) }
+  claim every board: Board {
+    every equal: fn(T, T) -> Bool { result.misses_nothing(board, left, right, equal) }
+  }
 
   longest = min(left.size, right.size)
   var levels = List<Level>()
@@ -186,14 +188,6 @@ pub spec fn Search.is_true_candidate<T: Exact>(
   equal: fn(T, T) -> Bool,
 ) -> Bool {
   sieve.is_true_candidate(pair, @left_sequence(board), @right_sequence(board), left, right, equal)
-}
-
-pub spec fn Search.holds_every_candidate(self, board: Board) -> Bool {
-  every level in @levels {
-    every pair: Pair {
-      if @is_candidate(pair, board) { level.regions.hold(pair) }
-    }
-  }
 }
 
 pub spec fn Search.misses_nothing<T: Exact>(
