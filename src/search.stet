@@ -7,9 +7,10 @@
 import ../tiling { Pair }
 import ./board { Board }
 import ./mismatches { Mismatches }
+import ./regions { Regions }
 import ./rolling { Prefixes }
 import ./rounds { Round }
-import ./sieve { Sequence, Regions }
+import ./sieve { Sequence }
 
 // No match that's left is longer than `longest`.
 pub type Search {
@@ -121,11 +122,12 @@ pub fn Search.next_round<T>(
     @longest = min(@longest, level.regions.longest_possible())
     if @longest == size {
       @longest -= 1
-      return level.regions.round(left_sequence, right_sequence)
+      return sieve.round_of(level.regions, left_sequence, right_sequence)
     }
 
     if @longest > size {
-      longer = level.regions.sift(size_between(size, @longest), left_sequence, right_sequence)
+      longer =
+        sieve.sift(level.regions, size_between(size, @longest), left_sequence, right_sequence)
       @levels.push(level)
       @levels.push(Level { regions: longer, stage: :sifted, pair_count })
     }
@@ -149,14 +151,15 @@ inline fn Level.refreshed<T>(
   var stage = if @pair_count == pair_count { @stage } else { Stage.stale }
   var regions = take @regions
   if stage == :stale {
-    regions = regions.sift(regions.size, left_sequence, right_sequence)
+    regions = sieve.sift(regions, regions.size, left_sequence, right_sequence)
     stage = :sifted
   }
 
   // Confirming is much slower than sifting, so it waits until the fingerprints have been wrong.
   if stage == :sifted and mismatches.any_found {
     // allow(slow-guard): Checking that the regions fit is far quicker than confirming them.
-    regions = regions.confirm(left_sequence, right_sequence, edit mismatches, left, right, equal)
+    regions =
+      sieve.confirm(regions, left_sequence, right_sequence, edit mismatches, left, right, equal)
     stage = :confirmed
   }
 

@@ -2,6 +2,10 @@
 import ../tiling { Pair, Span }
 import ./filter { Filter }
 import ./mismatches { Mismatches }
+import ./regions {
+  Regions, add_window, all_end_by, are_built_up_to, are_staggered, encloses, regions_of,
+  window_count, windows_share_a_region,
+}
 import ./rolling { Prefixes, Width, fingerprint_of }
 import ./rounds { Round }
 import ./sweep { Sweep }
@@ -14,51 +18,31 @@ pub data Sequence { prefixes: read Prefixes, is_paired: [Bool] }
 
 pub fn Sequence.size(self) -> Size { min(@is_paired.size, @prefixes.size()) }
 
-// Every match of `size` tokens or more lies inside one of the left regions and one of the right
-// ones. That stays true as tokens get paired. Neighboring regions may overlap, by less than
-// `size`.
-pub type Regions { pub readonly size: Size, left: List<Span>, right: List<Span> } where size > 0
-  claim are_staggered(@left, @size) and are_staggered(@right, @size)
-
-// Returns all of each sequence, as one region.
-pub fn Regions.whole(size: Size, left_size: Size, right_size: Size) -> Regions {
-  require size > 0
-
-  Regions {
-    size,
-    left: [Span { start: 0, end: left_size }],
-    right: [Span { start: 0, end: right_size }],
-  }
-}
-
-// Says whether the regions lie inside sequences of these sizes.
-pub fn Regions.fit(self, left_size: Int, right_size: Int) -> Bool {
-  @left.all(region => region.end <= left_size) and @right.all(region => region.end <= right_size)
-}
-
 // Returns the regions for the same size or a larger one. They keep only the unpaired windows
 // whose fingerprint seems to be on the other side too.
-pub fn Regions.sift(self, size: Size, left: Sequence, right: Sequence) -> Regions {
-  require size >= @size, @fit(left.size(), right.size())
+pub fn sift(regions: Regions, size: Size, left: Sequence, right: Sequence) -> Regions {
+  require size >= regions.size, regions.fit(left.size(), right.size())
   claim result.size == size and result.fit(left.size(), right.size())
   claim every pair: Pair {
-    if pair.size >= size and is_candidate(pair, left, right) and @hold(pair) { result.hold(pair) }
+    if pair.size >= size and is_candidate(pair, left, right) and regions.hold(pair) {
+      result.hold(pair)
+    }
   }
 
   width = Width.new(size)
-  var on_left = Filter.new(window_count(@left, size)), visited: Visited = proof_only([])
-  left.each_window(@left, width, edit visited, window => {
+  var on_left = Filter.new(window_count(regions.left, size)), visited: Visited = proof_only([])
+  left.each_window(regions.left, width, edit visited, window => {
     invariant every seen in visited { on_left.may_have(seen.fingerprint) }
 
     on_left.add(window.fingerprint)
   })
 
   prove every start: Size {
-    if left.offers(@left, start, size) { on_left.may_have(left.fingerprint(start, size)) }
+    if left.offers(regions.left, start, size) { on_left.may_have(left.fingerprint(start, size)) }
   }
 
-  var on_both = Filter.new(window_count(@right, size)), right_kept = List<Span>()
-  right.each_window(@right, width, edit visited, window => {
+  var on_both = Filter.new(window_count(regions.right, size)), right_kept = List<Span>()
+  right.each_window(regions.right, width, edit visited, window => {
     invariant are_built_up_to(right_kept, next_start(visited), size)
     invariant all_end_by(right_kept, right.size())
     invariant every seen in visited {
@@ -74,14 +58,15 @@ pub fn Regions.sift(self, size: Size, left: Sequence, right: Sequence) -> Region
   })
 
   prove every start: Size {
-    if right.offers(@right, start, size) and on_left.may_have(right.fingerprint(start, size)) {
+    if right.offers(regions.right, start, size)
+        and on_left.may_have(right.fingerprint(start, size)) {
       on_both.may_have(right.fingerprint(start, size)) and encloses(right_kept, start, size)
     }
   }
 
   var left_kept = List<Span>()
   if not right_kept.is_empty() {
-    left.each_window(@left, width, edit visited, window => {
+    left.each_window(regions.left, width, edit visited, window => {
       invariant are_built_up_to(left_kept, next_start(visited), size)
       invariant all_end_by(left_kept, left.size())
       invariant every seen in visited {
@@ -92,27 +77,30 @@ pub fn Regions.sift(self, size: Size, left: Sequence, right: Sequence) -> Region
     })
 
     prove every start: Size {
-      if left.offers(@left, start, size) and on_both.may_have(left.fingerprint(start, size)) {
+      if left.offers(regions.left, start, size)
+          and on_both.may_have(left.fingerprint(start, size)) {
         encloses(left_kept, start, size)
       }
     }
   }
 
-  kept = Regions { size, left: left_kept, right: right_kept }
+  kept = Regions.new(size, left_kept, right_kept)
   prove every pair: Pair {
-    if pair.size == size and is_candidate(pair, left, right) and @hold(pair) { kept.hold(pair) }
+    if pair.size == size and is_candidate(pair, left, right) and regions.hold(pair) {
+      kept.hold(pair)
+    }
   } by {
     prove left.fingerprint(pair.left, size) == right.fingerprint(pair.right, size)
   }
 
-  proof longer_candidates_are_held(self, kept, left, right)
+  proof longer_candidates_are_held(regions, kept, left, right)
   kept
 }
 
 // Drops left windows that match in fingerprint only. Otherwise two passages that differ in a token
 // that the hash can't tell apart would seem to match at every size, and each would get a round.
-pub fn Regions.confirm<T>(
-  self,
+pub fn confirm<T>(
+  regions: Regions,
   left_sequence: Sequence,
   right_sequence: Sequence,
   edit mismatches: Mismatches,
@@ -121,20 +109,20 @@ pub fn Regions.confirm<T>(
   equal: pure fn(T, T) -> Bool,
 ) -> Regions {
   require left_sequence.size() == left.size, right_sequence.size() == right.size
-  require @fit(left.size, right.size)
-  claim result.size == @size and result.fit(left.size, right.size)
+  require regions.fit(left.size, right.size)
+  claim result.size == regions.size and result.fit(left.size, right.size)
   claim every pair: Pair {
-    if pair.size >= @size
+    if pair.size >= regions.size
         and is_true_candidate(pair, left_sequence, right_sequence, left, right, equal)
-        and @hold(pair) {
+        and regions.hold(pair) {
       result.hold(pair)
     }
   }
 
-  round = @round(left_sequence, right_sequence)
+  round = round_of(regions, left_sequence, right_sequence)
   windows = plausible_rows(round, right_sequence.is_paired, edit mismatches, left, right, equal)
-  kept = Regions { size: @size, left: regions_of(windows, @size), right: copy @right }
-  proof longer_matches_are_held(self, kept, left_sequence, right_sequence, left, right, equal)
+  kept = Regions.new(regions.size, regions_of(windows, regions.size), copy regions.right)
+  proof longer_matches_are_held(regions, kept, left_sequence, right_sequence, left, right, equal)
   kept
 }
 
@@ -185,53 +173,21 @@ fn plausible_rows<T>(
   kept
 }
 
-fn regions_of(windows: [Window], size: Size) -> List<Span> {
-  proved require size > 0, are_in_order(windows), all_fit(windows, size, Size.max_items())
-  claim are_staggered(result, size)
-  claim every window in windows { encloses(result, window.start, size) }
-  claim every limit: Size {
-    if all_fit(windows, size, limit) { all_end_by(result, limit) }
-  }
-
-  var regions = List<Span>()
-  for window in windows { add_window(edit regions, window.start, size) }
-
-  regions
-}
-
-// Returns a length that no match exceeds. It's less than `size` if either side has no regions.
-pub fn Regions.longest_possible(self) -> Size {
-  claim result >= @size - 1
-  claim every pair: Pair {
-    if @hold(pair) { pair.size <= result }
-  }
-
-  min(longest_of(@left, @size - 1), longest_of(@right, @size - 1))
-}
-
-fn longest_of(regions: [Span], at_least: Size) -> Size {
-  claim result >= at_least and every region in regions { region.end - region.start <= result }
-
-  var longest = at_least
-  for region in regions { longest = max(longest, region.end - region.start) }
-  longest
-}
-
 // Returns the round that tries the regions' unpaired windows.
-pub fn Regions.round(self, left: Sequence, right: Sequence) -> Round {
-  require @fit(left.size(), right.size())
-  claim result.size == @size and result.is_in_order()
+pub fn round_of(regions: Regions, left: Sequence, right: Sequence) -> Round {
+  require regions.fit(left.size(), right.size())
+  claim result.size == regions.size and result.is_in_order()
   claim result.fits(left.size(), right.size())
   claim every pair: Pair {
-    if pair.size == @size and is_candidate(pair, left, right) and @hold(pair) {
+    if pair.size == regions.size and is_candidate(pair, left, right) and regions.hold(pair) {
       result.proposes(pair)
     }
   }
 
   Round {
-    size: @size,
-    rows: left.windows_in(@left, @size),
-    columns: right.windows_in(@right, @size),
+    size: regions.size,
+    rows: left.windows_in(regions.left, regions.size),
+    columns: right.windows_in(regions.right, regions.size),
   }
 }
 
@@ -290,31 +246,6 @@ fn Sequence.each_window(
   }
 }
 
-fn window_count(regions: [Span], size: Size) -> Size {
-  proved require size > 0, are_staggered(regions, size), all_end_by(regions, Size.max_items())
-  claim result <= Size.max_items()
-
-  proof windows_are_few(regions, size, Size.max_items())
-  regions.sum(region => max(region.end - region.start - size + 1, 0))
-}
-
-// A longer match is made of windows at consecutive positions, so only those share a region.
-fn add_window(edit regions: List<Span>, start: Size, size: Size) {
-  proved require are_built_up_to(regions, start, size)
-  claim are_built_up_to(regions, start + 1, size)
-  claim encloses(regions, start, size)
-  claim every other: Size {
-    if encloses(old regions, other, size) { encloses(regions, other, size) }
-  }
-
-  end = start + size
-  if edit regions.last() is some(last) and last.end == end - 1 {
-    last.end = end
-  } else {
-    regions.push(Span { start, end })
-  }
-}
-
 // The claims are written in terms of these definitions.
 
 // A candidate is as close to a match as hashes can tell: two unpaired blocks whose tokens have the
@@ -338,17 +269,6 @@ pub spec fn is_true_candidate<T: Exact>(
   is_candidate(pair, left_sequence, right_sequence) and pair.is_match(left, right, equal)
 }
 
-pub spec fn Regions.hold(self, pair: Pair) -> Bool {
-  encloses(@left, pair.left, pair.size) and encloses(@right, pair.right, pair.size)
-}
-
-// Each region's windows of this size start after those of the region before it, with a gap.
-spec fn are_staggered(regions: [Span], size: Int) -> Bool {
-  every later in 0..regions.size {
-    every earlier in 0..later { regions[earlier].end - size + 1 < regions[later].start }
-  }
-}
-
 spec fn Sequence.all_listed(self, windows: [Window], regions: [Span], size: Int) -> Bool {
   every start: Size {
     if @offers(regions, start, size) { has_window(windows, start, @fingerprint(start, size)) }
@@ -368,21 +288,6 @@ spec fn Sequence.fingerprint(self, start: Int, size: Int) -> u64 {
 pub spec fn Sequence.is_unpaired(self, start: Int, size: Int) -> Bool {
   0 <= start < start + size <= min(@is_paired.size, @prefixes.hashes.size)
     and every at in start..start + size { not @is_paired[at] }
-}
-
-spec fn all_end_by(regions: [Span], limit: Int) -> Bool {
-  every region in regions { region.end <= limit }
-}
-
-spec fn encloses(regions: [Span], start: Int, size: Int) -> Bool {
-  any region in regions { region.start <= start and start + size <= region.end }
-}
-
-// The regions are staggered, and made of windows that start before `limit`.
-spec fn are_built_up_to(regions: [Span], limit: Int, size: Int) -> Bool {
-  are_staggered(regions, size)
-    and regions.size <= limit
-    and every region in regions { region.start + size <= region.end < limit + size }
 }
 
 spec fn next_start(visited: [Window]) -> Int {

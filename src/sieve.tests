@@ -3,13 +3,8 @@ fn sifted(left: Str, right: Str, size: Size, left_paired: [Size] = []) -> Region
   right_prefixes = Prefixes.of(right.bytes, letter => u64(letter))
   left_marks = List.filled_by(left.size, at => left_paired.has(at))
   right_marks = List.filled(right.size, false)
-  whole = Regions {
-    size: 1,
-    left: [Span { start: 0, end: left.size }],
-    right: [Span { start: 0, end: right.size }],
-  }
-
-  whole.sift(
+  sift(
+    Regions.whole(1, left.size, right.size),
     size,
     Sequence { prefixes: left_prefixes, is_paired: left_marks },
     Sequence { prefixes: right_prefixes, is_paired: right_marks },
@@ -45,8 +40,8 @@ test "confirming drops a collision, unless it overlaps a match" {
   marks = List.filled(left.size, false)
   sequence = Sequence { prefixes, is_paired: marks }
   var mismatches = Mismatches.new()
-  regions = Regions.whole(4, left.size, right.size)
-    .confirm(sequence, sequence, edit mismatches, left, right, (a, b) => a == b)
+  whole = Regions.whole(4, left.size, right.size)
+  regions = confirm(whole, sequence, sequence, edit mismatches, left, right, (a, b) => a == b)
   expect regions.left == [Span { start: 4, end: 11 }]
   expect mismatches.any_found
 }
