@@ -4,10 +4,30 @@
 // Columns get paired while a round is played, so the functions that care are given the board's
 // current marks, as `right_paired`.
 import ../tiling { Pair }
+import ./regions { Regions }
+import ./sequences { Sequence, is_candidate }
 import ./windows { Window, all_fit, are_in_order, has_window, is_free }
 
 // The rows and the columns are in order of position, and include all that have a match.
 pub data Round { size: Size, rows: List<Window>, columns: List<Window> } where size > 0
+
+// Returns the round that tries the regions' unpaired windows.
+pub fn Round.of(regions: Regions, left: Sequence, right: Sequence) -> Round {
+  require regions.fit(left.size(), right.size())
+  claim result.size == regions.size and result.is_in_order()
+  claim result.fits(left.size(), right.size())
+  claim every pair: Pair {
+    if pair.size == regions.size and is_candidate(pair, left, right) and regions.hold(pair) {
+      result.proposes(pair)
+    }
+  }
+
+  Round {
+    size: regions.size,
+    rows: left.windows_in(regions.left, regions.size),
+    columns: right.windows_in(regions.right, regions.size),
+  }
+}
 
 pub inline fn Round.pair(self, row: Size, column: Size) -> Pair {
   Pair { left: @rows[row].start, right: @columns[column].start, size: @size }

@@ -10,7 +10,8 @@ import ./mismatches { Mismatches }
 import ./regions { Regions }
 import ./rolling { Prefixes }
 import ./rounds { Round }
-import ./sieve { Sequence }
+import ./sequences { Sequence }
+import ./sieve
 
 // No match that's left is longer than `longest`.
 pub type Search {
@@ -104,7 +105,7 @@ pub fn Search.next_round<T>(
       all_miss_nothing(@levels, left_sequence, right_sequence, left, right, equal)
         and every pair: Pair {
           if @longest < pair.size <= old @longest {
-            not sieve.is_true_candidate(pair, left_sequence, right_sequence, left, right, equal)
+            not sequences.is_true_candidate(pair, left_sequence, right_sequence, left, right, equal)
           }
         }
     }
@@ -122,7 +123,7 @@ pub fn Search.next_round<T>(
     @longest = min(@longest, level.regions.longest_possible())
     if @longest == size {
       @longest -= 1
-      return sieve.round_of(level.regions, left_sequence, right_sequence)
+      return Round.of(level.regions, left_sequence, right_sequence)
     }
 
     if @longest > size {
@@ -179,7 +180,7 @@ fn size_between(low: Size, high: Size) -> Size {
 // The claims are written in terms of these definitions.
 
 pub spec fn Search.is_candidate(self, pair: Pair, board: Board) -> Bool {
-  sieve.is_candidate(pair, @left_sequence(board), @right_sequence(board))
+  sequences.is_candidate(pair, @left_sequence(board), @right_sequence(board))
 }
 
 pub spec fn Search.is_true_candidate<T: Exact>(
@@ -190,7 +191,14 @@ pub spec fn Search.is_true_candidate<T: Exact>(
   right: [T],
   equal: fn(T, T) -> Bool,
 ) -> Bool {
-  sieve.is_true_candidate(pair, @left_sequence(board), @right_sequence(board), left, right, equal)
+  sequences.is_true_candidate(
+    pair,
+    @left_sequence(board),
+    @right_sequence(board),
+    left,
+    right,
+    equal,
+  )
 }
 
 pub spec fn Search.misses_nothing<T: Exact>(
@@ -240,7 +248,7 @@ spec fn all_miss_nothing<T: Exact>(
   every level in levels {
     every pair: Pair {
       if pair.size >= level.regions.size
-          and sieve.is_true_candidate(pair, left_sequence, right_sequence, left, right, equal) {
+          and sequences.is_true_candidate(pair, left_sequence, right_sequence, left, right, equal) {
         level.regions.hold(pair)
       }
     }

@@ -1,3 +1,5 @@
+import ./rolling { Prefixes }
+
 fn sifted(left: Str, right: Str, size: Size, left_paired: [Size] = []) -> Regions {
   left_prefixes = Prefixes.of(left.bytes, letter => u64(letter))
   right_prefixes = Prefixes.of(right.bytes, letter => u64(letter))
