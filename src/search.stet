@@ -6,12 +6,13 @@
 // fingerprints have collided, each level is also confirmed with `equal`.
 import ../tiling { Pair }
 import ./board { Board }
+import ./confirmation { confirm }
 import ./mismatches { Mismatches }
 import ./regions { Regions }
 import ./rolling { Prefixes }
 import ./rounds { Round }
 import ./sequences { Sequence }
-import ./sieve
+import ./sieve { sift }
 
 // No match that's left is longer than `longest`.
 pub type Search {
@@ -127,8 +128,7 @@ pub fn Search.next_round<T>(
     }
 
     if @longest > size {
-      longer =
-        sieve.sift(level.regions, size_between(size, @longest), left_sequence, right_sequence)
+      longer = sift(level.regions, size_between(size, @longest), left_sequence, right_sequence)
       @levels.push(level)
       @levels.push(Level { regions: longer, stage: :sifted, pair_count })
     }
@@ -152,15 +152,14 @@ inline fn Level.refreshed<T>(
   var stage = if @pair_count == pair_count { @stage } else { Stage.stale }
   var regions = take @regions
   if stage == :stale {
-    regions = sieve.sift(regions, regions.size, left_sequence, right_sequence)
+    regions = sift(regions, regions.size, left_sequence, right_sequence)
     stage = :sifted
   }
 
   // Confirming is much slower than sifting, so it waits until the fingerprints have been wrong.
   if stage == :sifted and mismatches.any_found {
     // allow(slow-guard): Checking that the regions fit is far quicker than confirming them.
-    regions =
-      sieve.confirm(regions, left_sequence, right_sequence, edit mismatches, left, right, equal)
+    regions = confirm(regions, left_sequence, right_sequence, edit mismatches, left, right, equal)
     stage = :confirmed
   }
 
