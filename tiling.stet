@@ -82,6 +82,7 @@ pub fn tile<T>(
 
   claim terminates
 
+  // The top of src/search.stet shows how these fit together.
   var board = Board.new(left.size, right.size), mismatches = Mismatches.new()
   var search = Search.new(left, right, min_length, hash)
   proof matches_are_candidates(search, board, left, right, equal, hash)

@@ -4,6 +4,21 @@
 // regions that survived a sieve at some size, and the next level sifts only those, at a larger
 // one. So a passage is looked at only a few times, however many other sizes get a round. Once
 // fingerprints have collided, each level is also confirmed with `equal`.
+//
+// This is how the modules fit together. `tile` asks the search for a round, plays it, and repeats.
+//
+//   search          picks the sizes to try, and makes a round at the largest that may have a match
+//     sieve         drops the windows whose fingerprint only one side has
+//     confirmation  drops left windows that match in fingerprint only, by using a sweep
+//   play            goes down a round's rows, and puts each one's first match on the board
+//     sweep         finds a row's first match, among the columns with its fingerprint
+//       mismatches  compares two blocks, and looks first at tokens that have differed before
+//       diagonals   uses those mismatches to skip the later rows that can't match either
+//
+// A window is a block of tokens with its fingerprint (windows, rolling). A sequence gives its
+// unpaired windows (sequences), inside the regions where a match could still be (regions). A round
+// has the left ones as its rows, and the right ones as its columns (rounds). Until fingerprints
+// collide, the first free column that a sweep tries is a match, and nothing needs confirming.
 import ../tiling { Pair }
 import ./board { Board }
 import ./confirmation { confirm }
