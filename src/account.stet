@@ -3,14 +3,15 @@ import ../tiling { Account, Move, Pair, Span, Step }
 import ./board
 import ./chain
 import ./ends { Edit, Taken }
+import ./groups {
+  Grouping, Run, are_runs, group, keep_their_runs, lie_outside, pairs_in, run_stands_alone,
+  runs_lie_apart,
+}
 import ./layout { Layout }
 import ./sides { Side, span_of }
 import ./steps { Place, Section }
 
 part proofs/account, proofs/margin
-
-// The pairs that make up one move, as positions in a layout's list. `end` is exclusive.
-data Run { start: Size, end: Size }
 
 pub fn of_pairs(
   pairs: [Pair],
@@ -30,11 +31,11 @@ pub fn of_pairs(
   // Where each pair goes is decided by calls that don't get the margin.
   spec laid_out = Layout.new(pairs, left_size, right_size)
   spec grouped = group(laid_out, chain.heaviest(laid_out), gap)
-  claim steps.kept_in(result.steps) == grouped.0 and result.moves.size == grouped.1.size
-  claim keep_their_runs(result.moves, grouped.1, laid_out.pairs)
+  claim steps.kept_in(result.steps) == grouped.kept and result.moves.size == grouped.runs.size
+  claim keep_their_runs(result.moves, grouped.runs, laid_out.pairs)
 
   layout = Layout.new(pairs, left_size, right_size)
-  (kept, runs) = group(layout, chain.heaviest(layout), gap)
+  Grouping { kept, runs } = group(layout, chain.heaviest(layout), gap)
   moves = moves_of(runs, layout, margin)
   proof moves_lie_apart(:left, moves, runs, kept, layout, margin)
   proof moves_lie_apart(:right, moves, runs, kept, layout, margin)
@@ -70,51 +71,6 @@ fn places_on_right(moves: [Move]) -> List<Place> {
   places
 }
 
-// Returns the pairs that stayed, and the runs that the others make up.
-fn group(layout: Layout, stayed: [Bool], gap: Int) -> (List<Pair>, List<Run>) {
-  require stayed.size == layout.pairs.size
-  claim result.0 == chain.marked(layout.pairs, stayed)
-  claim are_runs(layout, result.1) and lie_outside(result.0, result.1, layout.pairs)
-  claim is_permutation(result.0 + pairs_in(result.1, layout.pairs), layout.pairs)
-
-  spec pairs = layout.pairs
-  var kept = List<Pair>(), runs = List<Run>(), start = 0
-  for at, pair in layout.pairs {
-    invariant start == at or (start < at < pairs.size and not stayed[at])
-    invariant is_run(layout, start, min(at + 1, pairs.size))
-    invariant kept == chain.marked(pairs, stayed[..at])
-    invariant are_runs(layout, runs) and lie_outside(kept, runs, pairs[..start])
-    invariant every run in runs { run.end <= start }
-    invariant is_permutation(kept + pairs_in(runs, pairs), pairs[..start])
-
-    prove chain.marked(pairs, stayed[..at + 1]) == kept + if stayed[at] { [pair] } else { [] }
-    if stayed[at] {
-      kept.push(pair)
-    } else if joins_next(layout, stayed, at, gap) {
-      continue
-    } else {
-      run = Run { start, end: at + 1 }
-      prove pairs_in(runs + [run], pairs) == pairs_in(runs, pairs) + pairs[start..at + 1]
-      prove pairs[..at + 1] == pairs[..start] + pairs[start..at + 1]
-      runs.push(run)
-    }
-
-    start = at + 1
-  }
-
-  (kept, runs)
-}
-
-// Says whether the next pair on the left is in the same move as the moved pair at `at`.
-fn joins_next(layout: Layout, stayed: [Bool], at: Size, gap: Int) -> Bool {
-  pair = layout.pairs[at]
-  next = layout.pairs.get(at + 1) else return false
-  not stayed[at + 1]
-    and layout.ranks[at + 1] == layout.ranks[at] + 1
-    and next.left - (pair.left + pair.size) <= gap
-    and next.right - (pair.right + pair.size) <= gap
-}
-
 // Builds the moves in order, so a stretch that two could take goes to the one with the lower
 // number.
 fn moves_of(runs: [Run], layout: Layout, margin: Int) -> List<Move> {
@@ -146,7 +102,7 @@ fn moves_of(runs: [Run], layout: Layout, margin: Int) -> List<Move> {
 fn move_of(pairs: [Pair], before: Edit, after: Edit) -> Move {
   require not pairs.is_empty()
   proved require chain.is_in_order(pairs) and every pair in pairs { pair.size > 0 }
-  claim reads_its_spans(result) and steps.kept_in(result.steps) == pairs
+  claim steps.reads_its_spans(result) and steps.kept_in(result.steps) == pairs
   claim starts_with(result, before, pairs[0]) and ends_with(result, pairs[pairs.size - 1], after)
   claim result.left.start < result.left.end and result.right.start < result.right.end
 
@@ -160,14 +116,6 @@ fn move_of(pairs: [Pair], before: Edit, after: Edit) -> Move {
 }
 
 // The claims are written in terms of these definitions.
-
-pub spec fn reads_its_spans(move: Move) -> Bool {
-  steps.read_all_of(move.steps, :left, move.left)
-    and steps.read_all_of(move.steps, :right, move.right)
-    and steps.are_well_formed(move.steps)
-    and steps.moves_in(move.steps, :left) == []
-    and steps.moves_in(move.steps, :right) == []
-}
 
 pub spec fn kept_inside(moves: [Move]) -> [Pair] {
   moves.flat_map(move => steps.kept_in(move.steps))

@@ -55,7 +55,7 @@ pub spec fn Account.reads_all(self, left_size: Size, right_size: Size) -> Bool {
   steps.read_all_of(@steps, :left, Span { start: 0, end: left_size })
     and steps.read_all_of(@steps, :right, Span { start: 0, end: right_size })
     and steps.are_well_formed(@steps)
-    and every move in @moves { account.reads_its_spans(move) }
+    and every move in @moves { steps.reads_its_spans(move) }
 }
 
 // Each move goes out once, in the order of their numbers, and comes in once, with its whole spans.

@@ -1,5 +1,5 @@
 // Lists what happened to the tokens, in reading order.
-import ../tiling { Pair, Span, Step }
+import ../tiling { Move, Pair, Span, Step }
 import ./chain
 import ./sides { Side }
 
@@ -113,6 +113,15 @@ table moved_step(side: Side, place: Place) -> Step {
 // The steps' spans on that side, read in order, give every token of `whole` once and in order.
 pub spec fn read_all_of(steps: [Step], side: Side, whole: Span) -> Bool {
   tokens_in(steps, side) == range_list(whole.start, whole.end)
+}
+
+// The move's own steps read its two spans, and have no move inside them.
+pub spec fn reads_its_spans(move: Move) -> Bool {
+  read_all_of(move.steps, :left, move.left)
+    and read_all_of(move.steps, :right, move.right)
+    and are_well_formed(move.steps)
+    and moves_in(move.steps, :left) == []
+    and moves_in(move.steps, :right) == []
 }
 
 spec fn tokens_in(steps: [Step], side: Side) -> [Int] {

@@ -1,55 +1,6 @@
 // Why moves overlap neither each other nor the pairs that stayed.
 part of account
 
-// Each of these pairs is the next after the one before it on the right, as well as on the left.
-spec fn is_run(layout: Layout, start: Int, end: Int) -> Bool {
-  0 <= start <= end <= layout.pairs.size
-    and every at in start..end { layout.ranks[at] == layout.ranks[start] + at - start }
-}
-
-// The runs are in order, and none is empty or overlaps another.
-spec fn are_runs(layout: Layout, runs: [Run]) -> Bool {
-  every later, run in runs {
-    run.start < run.end
-      and is_run(layout, run.start, run.end)
-      and every earlier in 0..later { runs[earlier].end <= run.start }
-  }
-}
-
-// Each kept pair is one of the pairs, and is in no run.
-spec fn lie_outside(kept: [Pair], runs: [Run], pairs: [Pair]) -> Bool {
-  every one in kept {
-    any at, pair in pairs {
-      pair == one and every run in runs { at < run.start or run.end <= at }
-    }
-  }
-}
-
-spec fn pairs_in(runs: [Run], pairs: [Pair]) -> [Pair] { runs.flat_map(run => run.part_of(pairs)) }
-
-spec fn Run.part_of(self, pairs: [Pair]) -> [Pair] {
-  if @start <= @end <= pairs.size { pairs[@start..@end] } else { [] }
-}
-
-// The numbers of the stretches just before and just after the run.
-spec fn Run.before(self, side: Side, layout: Layout) -> Int { layout.rank(side, @start) }
-
-spec fn Run.after(self, side: Side, layout: Layout) -> Int { @before(side, layout) + @end - @start }
-
-// No other pair has a rank that's inside a run's.
-proof fn run_stands_alone(run: Run, side: Side, layout: Layout) {
-  require is_run(layout, run.start, run.end), run.start < run.end
-  claim chain.is_in_order(layout.pairs[run.start..run.end])
-  claim every at in 0..layout.pairs.size {
-    if run.before(side, layout) <= layout.rank(side, at) < run.after(side, layout) {
-      run.start <= at < run.end
-    }
-  } by {
-    rank = layout.rank(side, at)
-    prove layout.rank(side, run.start + rank - run.before(side, layout)) == rank
-  }
-}
-
 // One of the first `count` moves reaches into that stretch from one of its ends.
 spec fn is_taken(
   side: Side,
@@ -127,30 +78,6 @@ spec fn spans_run(
 spec fn are_built(moves: [Move], runs: [Run], layout: Layout, margin: Int) -> Bool {
   moves.size <= runs.size
     and every number in 0..moves.size { is_built(number, moves, runs, layout, margin) }
-}
-
-spec fn keep_their_runs(moves: [Move], runs: [Run], pairs: [Pair]) -> Bool {
-  moves.size <= runs.size and every number, move in moves {
-    reads_its_spans(move) and steps.kept_in(move.steps) == runs[number].part_of(pairs)
-  }
-}
-
-proof fn runs_lie_apart(side: Side, runs: [Run], layout: Layout) {
-  require are_runs(layout, runs)
-  claim every run in runs {
-    0 <= run.before(side, layout) < run.after(side, layout) <= layout.pairs.size
-      and run.after(side, layout) == layout.rank(side, run.end - 1) + 1
-  }
-
-  claim every later, run in runs {
-    every earlier in 0..later {
-      runs[earlier].after(side, layout) <= run.before(side, layout)
-        or run.after(side, layout) <= runs[earlier].before(side, layout)
-    }
-  } by {
-    run_stands_alone(run, side, layout)
-    run_stands_alone(runs[earlier], side, layout)
-  }
 }
 
 proof fn moves_lie_apart(
