@@ -23,9 +23,9 @@ pub fn Taken.take_both(
   nothing = Edit { left: 0, right: 0 }
 
   // The left goes first, since its pairs are side by side in memory and the right's are scattered.
-  left = layout.left_stretch(on_left)
+  left = layout.stretch_size(:left, on_left)
   if not (0 < left <= margin) or @left[on_left] { return nothing }
-  right = layout.right_stretch(on_right)
+  right = layout.stretch_size(:right, on_right)
   if not (0 < right <= margin) or @right[on_right] { return nothing }
 
   @left[on_left] = true

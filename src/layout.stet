@@ -1,5 +1,5 @@
 // Puts the pairs in order of position.
-import ../tiling { Pair }
+import ../tiling { Pair, Span }
 import ./board
 import ./sides { Side }
 
@@ -52,25 +52,21 @@ pub fn Layout.new(unordered: [Pair], left_size: Size, right_size: Size) -> Layou
   Layout { pairs, ranks, by_right, left_size, right_size }
 }
 
-// Returns how many unmatched tokens have exactly `number` pairs before them on the left.
-pub fn Layout.left_stretch(self, number: Size) -> Size {
+// Returns how many unmatched tokens have exactly `number` pairs before them on that side.
+pub inline fn Layout.stretch_size(self, side: Side, number: Size) -> Size {
   require number <= @pairs.size
-  claim result == @stretch_end(:left, number) - @stretch_start(:left, number)
+  claim result == @stretch_end(side, number) - @stretch_start(side, number)
 
-  end = if number < @pairs.size { @pairs[number].left } else { @left_size }
-  if number == 0 { return end }
-  previous = @pairs[number - 1]
-  end - (previous.left + previous.size)
+  side_size = if side == :left { @left_size } else { @right_size }
+  end = if number < @pairs.size { @block(side, number).start } else { side_size }
+  if number == 0 { end } else { end - @block(side, number - 1).end }
 }
 
-pub fn Layout.right_stretch(self, number: Size) -> Size {
-  require number <= @pairs.size
-  claim result == @stretch_end(:right, number) - @stretch_start(:right, number)
-
-  end = if number < @pairs.size { @pairs[@by_right[number]].right } else { @right_size }
-  if number == 0 { return end }
-  previous = @pairs[@by_right[number - 1]]
-  end - (previous.right + previous.size)
+// Returns the tokens of the pair that has this rank on that side.
+inline fn Layout.block(self, side: Side, rank: Size) -> Span {
+  pair = @pairs[if side == :left { rank } else { @by_right[rank] }]
+  start = if side == :left { pair.left } else { pair.right }
+  Span { start, end: start + pair.size }
 }
 
 // The claims are written in terms of these definitions.
