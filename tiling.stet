@@ -6,6 +6,7 @@ import ./src/account
 import ./src/board { Board }
 import ./src/chain
 import ./src/greedy
+import ./src/margins
 import ./src/mismatches { Mismatches }
 import ./src/play
 import ./src/search { Search }

@@ -2,16 +2,16 @@
 import ../tiling { Account, Move, Pair, Span, Step }
 import ./board
 import ./chain
-import ./ends { Edit, Taken }
 import ./groups {
   Grouping, Run, are_runs, group, keep_their_runs, lie_outside, pairs_in, run_stands_alone,
   runs_lie_apart,
 }
 import ./layout { Layout }
+import ./margins { Edit, Taken, are_built, are_marked, ends_with, starts_with }
 import ./sides { Side, span_of }
 import ./steps { Place, Section }
 
-part proofs/account, proofs/margin
+part proofs/account
 
 pub fn of_pairs(
   pairs: [Pair],
@@ -39,7 +39,7 @@ pub fn of_pairs(
   moves = moves_of(runs, layout, margin)
   proof moves_lie_apart(:left, moves, runs, kept, layout, margin)
   proof moves_lie_apart(:right, moves, runs, kept, layout, margin)
-  proof margin_is_obeyed(moves, runs, pairs, layout, margin)
+  proof margins.built_moves_obey(moves, runs, pairs, layout, margin)
 
   moved_out = List.filled_by(moves.size, number => Place { span: moves[number].left, number })
   moved_in = places_on_right(moves)
@@ -119,76 +119,4 @@ fn move_of(pairs: [Pair], before: Edit, after: Edit) -> Move {
 
 pub spec fn kept_inside(moves: [Move]) -> [Pair] {
   moves.flat_map(move => steps.kept_in(move.steps))
-}
-
-pub spec fn obey_margin(
-  moves: [Move],
-  margin: Int,
-  pairs: [Pair],
-  left_size: Int,
-  right_size: Int,
-) -> Bool {
-  every number in 0..moves.size {
-    every end: End {
-      edge_at(end, :left, number, moves, pairs, left_size) is some(left)
-        and edge_at(end, :right, number, moves, pairs, right_size) is some(right)
-        and took_both_or_nothing(left, right, margin)
-    }
-  }
-}
-
-spec type End = before | after
-
-// At one end of a move, on one side: the size of the whole stretch of unmatched tokens beside its
-// pairs, whether the moves with lower numbers left that alone, and how many tokens this move took.
-spec data Edge { stretch: Int, is_free: Bool, taken: Int }
-
-// The move took both stretches if it could, and otherwise nothing.
-spec fn took_both_or_nothing(left: Edge, right: Edge, margin: Int) -> Bool {
-  if 0 < left.stretch <= margin and 0 < right.stretch <= margin and left.is_free and right.is_free {
-    left.taken == left.stretch and right.taken == right.stretch
-  } else {
-    left.taken == 0 and right.taken == 0
-  }
-}
-
-spec fn edge_at(
-  end: End,
-  side: Side,
-  number: Int,
-  moves: [Move],
-  pairs: [Pair],
-  size: Int,
-) -> Edge? {
-  move = try moves.get(number)
-  kept = steps.kept_in(move.steps)
-  beside = if end == :before {
-    side.start_of(try kept.first()) - 1
-  } else {
-    side.end_of(try kept.last())
-  }
-
-  Edge {
-    stretch: unmatched_from(beside, end, side, pairs, size),
-    is_free: every earlier in 0..number {
-      not (span_of(moves[earlier], side).start <= beside < span_of(moves[earlier], side).end)
-    },
-    taken: if end == :before {
-      beside + 1 - span_of(move, side).start
-    } else {
-      span_of(move, side).end - beside
-    },
-  }
-}
-
-// Counts the tokens from `at`, backward or forward, until one is paired or the sequence ends.
-spec fn unmatched_from(at: Int, toward: End, side: Side, pairs: [Pair], size: Int) -> Int {
-  decreases if toward == :before { at + 1 } else { size - at }
-
-  if not (0 <= at < size) or is_paired(at, side, pairs) { return 0 }
-  1 + unmatched_from(if toward == :before { at - 1 } else { at + 1 }, toward, side, pairs, size)
-}
-
-spec fn is_paired(at: Int, side: Side, pairs: [Pair]) -> Bool {
-  any pair in pairs { side.start_of(pair) <= at < side.end_of(pair) }
 }

@@ -69,6 +69,7 @@ pub spec fn Account.lists_each_move(self) -> Bool {
   }
 }
 
+// At each of its ends, each move took just what the rule in src/margins.stet gives it.
 pub spec fn Account.obeys_margin(
   self,
   margin: Int,
@@ -76,7 +77,11 @@ pub spec fn Account.obeys_margin(
   left_size: Int,
   right_size: Int,
 ) -> Bool {
-  account.obey_margin(@moves, margin, pairs, left_size, right_size)
+  every number in 0..@moves.size {
+    every end: margins.End {
+      margins.is_obeyed_at(end, number, @moves, margin, pairs, left_size, right_size)
+    }
+  }
 }
 
 // The move spans from its first pair's start to its last pair's end.
