@@ -1,5 +1,5 @@
 // Puts the pairs in order of position.
-import ../tiling { Pair, Span }
+import ../tiling { Pair }
 import ./board
 import ./sides { Side }
 
@@ -58,15 +58,19 @@ pub inline fn Layout.stretch_size(self, side: Side, number: Size) -> Size {
   claim result == @stretch_end(side, number) - @stretch_start(side, number)
 
   side_size = if side == :left { @left_size } else { @right_size }
-  end = if number < @pairs.size { @block(side, number).start } else { side_size }
-  if number == 0 { end } else { end - @block(side, number - 1).end }
+  end = if number < @pairs.size { @block_start(side, number) } else { side_size }
+  if number == 0 { return end }
+  end - (@block_start(side, number - 1) + @pairs[@index_of(side, number - 1)].size)
 }
 
-// Returns the tokens of the pair that has this rank on that side.
-inline fn Layout.block(self, side: Side, rank: Size) -> Span {
-  pair = @pairs[if side == :left { rank } else { @by_right[rank] }]
-  start = if side == :left { pair.left } else { pair.right }
-  Span { start, end: start + pair.size }
+inline fn Layout.block_start(self, side: Side, rank: Size) -> Size {
+  pair = @pairs[@index_of(side, rank)]
+  if side == :left { pair.left } else { pair.right }
+}
+
+// Returns where in `pairs` the pair is that has this rank on that side.
+inline fn Layout.index_of(self, side: Side, rank: Size) -> Size {
+  if side == :left { rank } else { @by_right[rank] }
 }
 
 // The claims are written in terms of these definitions.
