@@ -25,8 +25,9 @@ pub fn Mismatches.new() -> Mismatches {
   Mismatches { any_found: false, hints: [], on_left: Suspects.new(), on_right: Suspects.new() }
 }
 
-// Says whether the pair's blocks differ in any token.
-pub fn Mismatches.blocks_differ<T>(
+// Says whether the pair's blocks differ in any token. It's inline because a sweep may try thousands
+// of columns for each row.
+pub inline fn Mismatches.blocks_differ<T>(
   edit self,
   pair: Pair,
   left: [T],
