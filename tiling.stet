@@ -85,7 +85,7 @@ pub fn tile<T>(
 
   // The top of src/search.stet shows how these fit together.
   var board = Board.new(left.size, right.size), mismatches = Mismatches.new()
-  var search = Search.new(left, right, min_length, hash)
+  var search = Search.new(left, right, min_length, equal, hash)
   proof matches_are_candidates(search, board, left, right, equal, hash)
   while search.next_round(board, edit mismatches, left, right, equal) is some(round) {
     decreases search.longest

@@ -7,6 +7,8 @@ import ./rounds { Round }
 import ./sweep { Sweep }
 import ./windows { is_free }
 
+part proofs/play
+
 // Gives each row in turn the first column that equals it and is still unpaired, which is the rule
 // for ties.
 pub fn take_matches<T>(
@@ -61,7 +63,11 @@ pub fn take_matches<T>(
 
     if row < next_row or not is_free(board.left_paired, window.start, round.size) { continue }
     match sweep.first_match(row, round, board.right_paired, edit mismatches, left, right, equal) {
-      :match_in(column) => _ = board.try_add(round.pair(row, column), left, right, equal)
+      :match_in(column) => {
+        pair = round.pair(row, column)
+        proof if is_due { free_ends_are_enough(pair, board, left, right, equal) }
+        _ = board.try_add(pair, left, right, equal)
+      }
       :none_before(end) => next_row = end
     }
   }

@@ -52,13 +52,18 @@ type Level { regions: Regions, stage: Stage, pair_count: Size }
 
 type Stage = stale | sifted | confirmed
 
-pub fn Search.new<T>(left: [T], right: [T], min_length: Int, hash: pure fn(T) -> u64) -> Search {
+// Only the claim uses `equal`.
+pub fn Search.new<T>(
+  left: [T],
+  right: [T],
+  min_length: Int,
+  equal: pure fn(T, T) -> Bool,
+  hash: pure fn(T) -> u64,
+) -> Search {
   require min_length >= 1
   claim result.min_length == min_length and result.longest == min(left.size, right.size)
   claim result.left.are_of(left, hash) and result.right.are_of(right, hash)
-  claim every board: Board {
-    every equal: fn(T, T) -> Bool { result.misses_nothing(board, left, right, equal) }
-  }
+  claim every board: Board { result.misses_nothing(board, left, right, equal) }
 
   longest = min(left.size, right.size)
   var levels = List<Level>()
