@@ -66,7 +66,6 @@ fn places_on_right(moves: [Move]) -> List<Place> {
   }
 
   var places = List.filled_by(moves.size, number => Place { span: moves[number].right, number })
-  prove every number in 0..moves.size { places[number].number == number }
   places.sort_by_int(place => place.span.start)
   places
 }

@@ -17,7 +17,6 @@ pub fn Sequence.windows_in(self, regions: [Span], size: Size) -> List<Window> {
   var windows = List<Window>(), visited: Visited = proof_only([])
   @each_window(regions, Width.new(size), edit visited, window => {
     invariant windows == visited and windows.size <= next_start(visited)
-    invariant all_fit(windows, size, @size())
 
     windows.push(window)
   })

@@ -34,6 +34,8 @@ pub fn sift(regions: Regions, size: Size, left: Sequence, right: Sequence) -> Re
   if not right_kept.is_empty() { left_kept = keep(left, regions.left, width, on_both) }
 
   kept = Regions.new(size, left_kept, right_kept)
+
+  // A candidate's two windows have the same fingerprint, so each pass keeps them.
   prove every pair: Pair {
     if pair.size == size and is_candidate(pair, left, right) and regions.hold(pair) {
       kept.hold(pair)

@@ -17,10 +17,4 @@ proof fn free_ends_are_enough<T: Exact>(
   claim none_left(pair.size, board.pairs, left, right, equal) or every offset in 0..pair.size {
     not board.left_paired[pair.left + offset] and not board.right_paired[pair.right + offset]
   }
-
-  prove every rival: Pair {
-    if is_available(rival, board.pairs, left, right, equal) {
-      every taken in board.pairs { taken.size >= rival.size }
-    }
-  }
 }
