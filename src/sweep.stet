@@ -2,6 +2,7 @@
 import ./diagonals
 import ./mismatches { Mismatches, short }
 import ./rounds { Round }
+import ./windows { all_fit }
 
 // `copies` has the columns with each fingerprint. They're stored last to first, so that the ones
 // that get paired are cheap to remove.
@@ -96,6 +97,8 @@ pub inline fn Sweep.first_match<T>(
 // Removes the paired columns from a position on, so that the next row needn't pass them again.
 fn drop_paired(edit columns: List<Size>, from: Size, round: Round, right_paired: [Bool]) {
   proved require from <= columns.size, are_falling(columns)
+  proved require all_fit(round.columns, round.size, right_paired.size),
+    every column in columns { column < round.columns.size }
   claim are_falling(columns) and every column in columns { (old columns).has(column) }
   claim every column in old columns {
     if round.is_vacant(column, right_paired) { columns.has(column) }
