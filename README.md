@@ -1,9 +1,24 @@
 # tiling
-Pairs the passages that two token sequences share, wherever they have moved. Where a diff shows a
-moved paragraph as a deletion and an insertion, this shows one pair. Tokens can be of any type, such
-as words, lines or the events of a trace.
+This Stet package finds the passages that two sequences share, even when they have moved. An
+ordinary diff shows a moved paragraph as a deletion and an insertion, but this pairs the two copies,
+and can say what stayed, what moved and what was edited. You could use it to compare two drafts in
+an editor, or two execution traces in a profiler.
 
-Add it to a project with `stet add DIR local/tiling`, where DIR is this folder.
+The sequences are made of tokens, which can be of any type, such as words, lines or events. You say
+when two tokens are equal, how to hash one, and how long a passage has to be. Most of the rules for
+the answers [are proved](#whats-proved). A few, and the speed,
+[are only tested](#whats-only-tested).
+
+## Try it
+Make a project and add the package to it, where DIR is the full path of this folder:
+
+```sh
+stet new compare tool empty
+cd compare
+stet add DIR local/tiling
+```
+
+Put this in src/main.stet:
 
 ```stet
 import fnv
@@ -24,18 +39,35 @@ fn main() {
   for span in found.right_unmatched { Console.print("new: {after[span.start..span.end].join(" ")}") }
 }
 ```
+
+Run it with `stet run src/main.stet`. It prints where each shared passage starts in each draft,
+counting words from 0, and then the word that was added:
+
 ```text
 3 words: 0 -> 4
 3 words: 3 -> 0
 new: and
 ```
-demo/main.stet is a longer example, which compares two drafts, ignores case and prints an account of
-the changes.
 
-## What it does
-`tile(left, right, min_length, equal, hash)` does greedy string tiling. It takes the longest run of
-unpaired tokens that both sides have, again and again, until none reaches `min_length`. **A tie goes
-to the run that starts first in `left`, and then to the one that starts first in `right`.**
+The package also has a demo, a benchmark and its own checks. Run these commands in this folder:
+
+| Command | What it does |
+|-|-|
+| `stet run demo/main.stet` | It compares two drafts, ignoring case, and prints an account of the changes. |
+| `stet build bench/main.stet -o tmp/bench && tmp/bench 1000000` | It times several kinds of input, with a million tokens on each side. That takes up to about a minute. |
+| `stet test` | It runs the quick tests. |
+| `stet prove --thorough` | It proves the claims, which takes a few minutes. |
+| `stet test --thorough --scripts` | It runs all of the tests, including the large and the timed ones in test/. |
+| `slow/caller_proof.sh` | It checks that another project can prove that its calls never panic. |
+
+A change has to pass the last three. Before you make one, read the rules in NOTES.md. The comment at
+the top of src/search.stet shows how the pairs are found, and src/account.stet builds an account.
+
+## Finding the shared passages
+`tile(left, right, min_length, equal, hash)` takes the longest run of unpaired tokens that both
+sides have, again and again, until none reaches `min_length`. This is called greedy string tiling.
+**A tie goes to the run that starts first in `left`, and then to the one that starts first in
+`right`.**
 
 | In the result | What it is |
 |-|-|
@@ -58,7 +90,7 @@ so your own library can pass them to and from another language.
 
 ## What moved, what stayed and what was edited
 One insertion shifts every pair after it, and one edit cuts a passage in two, so the pairs don't say
-what moved. `account(gap)` does. Add this to the example above:
+what moved. `account(gap)` does. Add this at the end of `main`, in the example above:
 
 ```stet
   account = found.account(gap: 0)
@@ -72,6 +104,7 @@ what moved. `account(gap)` does. Add this to the example above:
     })
   }
 ```
+The program then also prints these steps:
 ```text
 move 0 into 0..3
 inserted 3..4
@@ -79,9 +112,9 @@ kept 0..3 as 4..7
 move 0 out of 3..6
 ```
 
-- **What stayed.** Of all sets of pairs that come in the same order on both sides, the one with the
-  most tokens stayed, and every other pair moved. If sets tie, the first pair on the left that only
-  one of them has decides for that set.
+- Of all sets of pairs that come in the same order on both sides, **the one with the most tokens
+  stayed,** and every other pair moved. If sets tie, the first pair on the left that only one of
+  them has decides for that set.
 - **`moves`** has a `Move { left, right, steps }` for each passage that moved, in left order, and a
   move's number is its index. Two moved pairs are in one move when the second is the next pair after
   the first on both sides, with at most `gap` tokens between them on each. A move spans from its
@@ -99,7 +132,7 @@ move 0 out of 3..6
 ### Let a move take its edited ends
 If you move a passage and change its first word, the move starts at the second word, and the old and
 new words show far apart. A `margin` is the most unmatched tokens that an edit at a move's end may
-span on each side. From `x a b p q r s t` to `p q r s t y a b`:
+span on each side. This is what it changes when `x a b p q r s t` becomes `p q r s t y a b`:
 
 | | `account(gap: 0)` | `account(gap: 0, margin: 1)` |
 |-|-|-|
@@ -115,12 +148,89 @@ span on each side. From `x a b p q r s t` to `p q r s t y a b`:
 - **If two moves could take the same stretch, the one with the lower number does.** The other then
   takes nothing at that end, on either side.
 - The margin never changes which pairs stayed, which pairs make up each move, or the moves' numbers.
-- `margin` is at least 0, and passing less panics. `tiling.Margin.of(n)` checks a number from outside.
+- `margin` is at least 0, and passing less panics. `tiling.Margin.of(n)` checks a number from
+  outside.
+
+## What's proved
+Stet's prover checks the rules below for every input, and not just for examples. They're written as
+claims in tiling.stet and proved.stet.
+
+These hold for any `equal` and `hash`:
+- The two blocks of a pair are equal token for token, and at least `min_length` long. Each proposed
+  pair is compared with `equal` before it's accepted, so this doesn't depend on any hash.
+- No token belongs to two pairs.
+- A token is in an unmatched span exactly when it's in no pair. The spans are in order, and none is
+  empty or touches another.
+- The result's `similarity()` is the share of both sides' tokens that are paired, from 0 to 1. It's
+  1 exactly when nothing is unmatched, and 0 exactly when there are tokens but no pairs.
+- `hash` is called once for each token, and `equal` always gets the left token first.
+- `tile` doesn't loop forever. With fewer than 2^32 tokens in `right`, neither it nor its result's
+  `similarity()` panics.
+
+These also hold, if equal tokens have the same hash:
+- Nothing is missed: the unpaired tokens hold no common run that reaches `min_length`.
+- Each pair was the longest match still available when it was taken. A tie went to the one that
+  starts first on the left, and then on the right. Only one list of pairs meets these rules,
+  so it's the one that brute force finds.
+- Collisions change no answer: any two such hashes give the same pairs and the same unmatched spans.
+
+These hold for the account of any result, with any gap and margin:
+- The steps' left spans, read in order, give every left token once and in order, and likewise on the
+  right. A move's own steps do the same for its two spans. No step is empty.
+- The pairs that are kept in the main list are in the same order on both sides, and no such set has
+  more tokens. If sets tie, the first pair on the left that only one of them has decides for that
+  set.
+- Every pair is kept exactly once, in the main list or in one move, and nothing else is kept.
+- The moves are numbered in left order. Each has one moved-out step and one moved-in step, with its
+  whole span on that side.
+- At each end, a move takes the unmatched stretch beside it on both sides, or on neither. It takes
+  them exactly when each has from 1 to `margin` tokens and no move with a lower number took either.
+  So with a margin of 0, a move starts and ends with a pair.
+- With any two margins, the same pairs stay, and the move with each number has the same pairs.
+- `account` doesn't panic or loop forever.
+
+### Where the proofs stop
+- They're for tokens of type Int, which stands in for the others, since `tile` only passes tokens
+  to `equal` and `hash`.
+- They assume that `equal` and `hash` return, that `min_length` is at least 1, that `gap` and
+  `margin` are at least 0, that memory doesn't run out, and that Stet's standard library meets its
+  own claims, of which some are assumed and not proved.
+- Nothing checks that your `hash` agrees with your `equal`.
+- They set no limit on time or memory.
+
+The build still checks some indexes and sums at run time.
+
+## What's only tested
+Three rules of an account aren't proved:
+- Two moved pairs join in one move just when they're neighbors within the `gap` on both sides.
+- Before, between and after the kept steps, deleted and moved-out steps come before inserted and
+  moved-in ones.
+- Deleted and inserted spans are as long as they can be.
+
+The tests check those by comparing whole accounts with brute force, for every order of up to six
+pairs and for generated inputs, with several gaps and margins.
+
+Speed isn't proved either. The tests put time limits on drafts and repeated phrases with up to 1,000
+collisions, on loops with up to three, and on the advice below for NaNs and for a renamed word. They
+also compare the time for an account of half a million pairs with the time to find them. Memory has
+only been measured by hand.
+
+The tests also cover what the proofs take for granted, or don't reach:
+- The pairs agree with brute force on up to 3,000 tokens a side, with good and poor hashes, and on
+  shorter inputs with a constant hash or an `equal` that isn't symmetric or isn't transitive. Inputs
+  of up to a million tokens get their known answers.
+- Tokens can be bytes, words, floats or values that can't be copied.
+- A negative gap or margin panics.
+- Another project can read and compare a result, but can't build or alter one.
+- Another project's library that passes pairs, spans, accounts, moves and steps builds for Python
+  and Rust, and gives the right answers in Python.
 
 ## Speed
 Rolling hashes and a binary search on the length make typical inputs take close to linear time.
-These times are from bench/main.stet, with a million tokens on each side and a minimum of 5. They
-take up to about 60 MB, or 160 MB with the collisions.
+
+**Times depend on the machine,** so use the ones here to compare inputs, and run the benchmark for
+your own. Another machine took about twice as long as this table says. Its times are for a million
+tokens on each side and a minimum of 5, which take up to about 60 MB, or 160 MB with the collisions.
 
 | Input | Time |
 |-|-:|
@@ -182,80 +292,3 @@ fn compare_readings(left: [F64], right: [F64], min_length: tiling.MinLength) -> 
 ```
 
 The rolling hash isn't keyed, so input that's built to collide can be slow too.
-
-## What's proved
-The claims are on `Tiling`, `tile` and `account` in tiling.stet, and in proved.stet.
-
-For any `equal` and `hash`:
-- The two blocks of a pair are equal token for token, and at least `min_length` long. Each proposed
-  pair is compared with `equal` before it's accepted, so this doesn't depend on any hash.
-- No token belongs to two pairs.
-- A token is in an unmatched span exactly when it's in no pair. The spans are in order, and none is
-  empty or touches another.
-- The result's `similarity()` is the share of both sides' tokens that are paired, from 0 to 1. It's 1
-  exactly when nothing is unmatched, and 0 exactly when there are tokens but no pairs.
-- `hash` is called once for each token, and `equal` always gets the left token first.
-- `tile` doesn't loop forever. With fewer than 2^32 tokens in `right`, neither it nor its result's
-  `similarity()` panics.
-
-If equal tokens have the same hash, then also:
-- Nothing is missed: the unpaired tokens hold no common run that reaches `min_length`.
-- Each pair was the longest match still available when it was taken. A tie went to the one that
-  starts first on the left, and then on the right. Only one list of pairs meets these rules
-  (src/greedy.stet), so it's the one that brute force finds.
-- Collisions change no answer: any two such hashes give the same pairs and the same unmatched spans.
-
-For the account of any result, with any gap and margin:
-- The steps' left spans, read in order, give every left token once and in order, and likewise on the
-  right. A move's own steps do the same for its two spans. No step is empty.
-- The pairs that are kept in the main list are in the same order on both sides, and no such set has
-  more tokens. If sets tie, the first pair on the left that only one of them has decides for that
-  set.
-- Every pair is kept exactly once, in the main list or in one move, and nothing else is kept.
-- The moves are numbered in left order. Each has one moved-out step and one moved-in step, with its
-  whole span on that side.
-- At each end, a move takes the unmatched stretch beside it on both sides, or on neither. It takes
-  them exactly when each has from 1 to `margin` tokens and no move with a lower number took either.
-  So with a margin of 0, a move starts and ends with a pair.
-- With any two margins, the same pairs stay, and the move with each number has the same pairs.
-- `account` doesn't panic or loop forever.
-
-Three rules of an account are only tested:
-- Which pairs join in a move, and so all that `gap` does.
-- Before, between and after the kept steps, deleted and moved-out steps come before inserted and
-  moved-in ones.
-- Deleted and inserted spans are as long as they can be.
-
-### Where the proofs stop
-- They're for tokens of type Int, which stands in for the others, since `tile` only passes tokens
-  to `equal` and `hash`.
-- They assume that `equal` and `hash` return, that `min_length` is at least 1, that `gap` and
-  `margin` are at least 0, that memory doesn't run out, and that Stet's standard library meets its
-  own claims, of which some are assumed and not proved.
-- Nothing checks that your `hash` agrees with your `equal`.
-- They set no limit on time or memory. Those are only measured, by bench/main.stet, and time is
-  tested as described below.
-
-The build still checks some indexes and sums at run time.
-
-## What's tested
-- The pairs and their order are compared with brute force, with good, poor and constant hashes.
-  tests/agreement.tests tries all short sequences of two kinds of token, and generated longer ones,
-  including with an `equal` that isn't symmetric or isn't transitive. It compares the score too.
-  It also tries loops with a few collisions, under equalities that are drawn at random.
-  test/medium.stet tries 3,000 tokens a side (600 with a constant hash), and minimums of up to 150.
-- Inputs of up to a million tokens get their known answers, with perfect hashes and with ones that
-  collide (test/large.stet).
-- Up to 1,000 collisions, scattered through drafts of 100,000 tokens or through repeated phrases,
-  change no answer and take under 5 s (test/collisions.stet).
-- Loops of 2 to 1,000 events, with up to three collisions anywhere in traces of up to 200,000
-  tokens, take under 10 s (test/drawn_loops.stet). So do some of a million (test/loops.stet).
-- The advice on NaNs and on a renamed word gives the same pairs, in under 5 s (test/advice.stet).
-- Bytes, words, floats and tokens that can't be copied are tried in tests/examples.tests.
-- Accounts are compared with brute force, which tries every set of pairs, for every order of up to
-  six pairs and for generated inputs, with several gaps and margins (tests/account_agreement.tests).
-  test/large_account.stet checks the moves of a draft of 800,000 pairs, and the time for half a
-  million shuffled ones, with a margin and without.
-- Another project can read and compare a result, and can't build or alter one (test/read_only.sh).
-- Another project's library that passes pairs, spans, accounts, moves and steps builds for Python
-  and Rust, and gives the right answers in Python (test/host_library.sh).
