@@ -23,4 +23,5 @@
 ## Other rules
 - README.md's promise that a few colliding tokens keep the time close to linear is for ordinary
   input, and for a loop of two or more events. Inside a long run of one token, even one may be slow.
-- Giving a format, such as JSON, to a record that holds a whole `Tiling` is an error at compile time.
+- Giving a format, such as JSON, to a record that holds a whole `Tiling` is an error at compile
+  time.
